@@ -1,0 +1,102 @@
+// Straight lines on the chart. Mixing two airs moves along one, and so does every other remedy.
+import ./air { Air, Temperature }
+
+// The air that's `part / whole` of the way from `from` to `to`.
+pub data Mix { from: Air, to: Air, part: Int, whole: Int } where 0 <= part <= whole, whole > 0
+
+pub fn Mix.unmixed(air: Air) -> Mix { Mix { from: air, to: air, part: 0, whole: 1 } }
+
+// For ranking and showing mixes. Whether one is in the zone is decided exactly.
+pub fn Mix.share(self) -> F64 { F64(@part) / F64(@whole) }
+
+// A mix's coordinates, each times `whole` so that they're whole numbers.
+pub spec fn Mix.x(self) -> Int {
+  @from.temperature.units * (@whole - @part) + @to.temperature.units * @part
+}
+
+pub spec fn Mix.y(self) -> Int {
+  @from.water.units * (@whole - @part) + @to.water.units * @part
+}
+
+pub data Segment { start: Air, end: Air }
+
+spec fn is_between(value: Int, a: Int, b: Int) -> Bool { a <= value <= b or b <= value <= a }
+
+// Positive if the mix is to the left of the segment's line, and 0 if it's on that line.
+spec fn Mix.side_of(self, segment: Segment) -> Int {
+  (a, b) = (segment.start, segment.end)
+  (b.temperature.units - a.temperature.units) * (@y() - a.water.units * @whole)
+    - (b.water.units - a.water.units) * (@x() - a.temperature.units * @whole)
+}
+
+pub spec fn Mix.lies_on(self, segment: Segment) -> Bool {
+  (a, b) = (segment.start, segment.end)
+  @side_of(segment) == 0
+    and is_between(@x(), a.temperature.units * @whole, b.temperature.units * @whole)
+    and is_between(@y(), a.water.units * @whole, b.water.units * @whole)
+}
+
+// Whether a ray from the mix toward warmer air crosses the segment. A segment's lower end counts
+// and its upper end doesn't, so that a ray through a polygon's corner isn't counted twice.
+pub spec fn Mix.lies_left_of(self, segment: Segment) -> Bool {
+  (start, end) = (segment.start.water.units * @whole, segment.end.water.units * @whole)
+  (start <= @y() < end and @side_of(segment) > 0) or (end <= @y() < start and @side_of(segment) < 0)
+}
+
+// Positive if the point is to the left of the segment's line, and 0 if it's on that line.
+pub fn Segment.side(self, point: Air) -> Int {
+  (@end.temperature - @start.temperature).units * (point.water - @start.water).units
+    - (@end.water - @start.water).units * (point.temperature - @start.temperature).units
+}
+
+pub fn Segment.spans(self, temperature: Temperature) -> Bool {
+  min(@start.temperature, @end.temperature) <= temperature
+    and temperature <= max(@start.temperature, @end.temperature)
+}
+
+pub fn Segment.contains(self, point: Air) -> Bool {
+  claim result == Mix.unmixed(point).lies_on(self)
+
+  @side(point) == 0
+    and @spans(point.temperature)
+    and min(@start.water, @end.water) <= point.water <= max(@start.water, @end.water)
+}
+
+pub fn Segment.passes_right_of(self, point: Air) -> Bool {
+  claim result == Mix.unmixed(point).lies_left_of(self)
+
+  if @start.water <= point.water < @end.water { return @side(point) > 0 }
+  @end.water <= point.water < @start.water and @side(point) < 0
+}
+
+// Whether two results of `side` have exactly one 0 between them.
+fn straddles(a: Int, b: Int) -> Bool { a != b and min(a, b) <= 0 <= max(a, b) }
+
+// How far along this segment it meets the edge. Parallel segments never meet, even if they overlap.
+pub fn Segment.crossing(self, edge: Segment) -> Mix? {
+  claim if result is some(mix) { mix.from == @start and mix.to == @end and mix.lies_on(edge) }
+
+  (before, after) = (edge.side(@start), edge.side(@end))
+  if not straddles(before, after) or not straddles(@side(edge.start), @side(edge.end)) {
+    return none
+  }
+
+  mix = Mix { from: @start, to: @end, part: before.abs(), whole: (before - after).abs() }
+
+  // The same point is also a mix of the edge's two ends, and so it's between them.
+  spec along = @side(edge.start).abs()
+  proof mix_is_between(
+    mix.x(),
+    edge.start.temperature.units,
+    edge.end.temperature.units,
+    along,
+    mix.whole,
+  )
+  proof mix_is_between(mix.y(), edge.start.water.units, edge.end.water.units, along, mix.whole)
+  mix
+}
+
+proof fn mix_is_between(mixed: Int, a: Int, b: Int, part: Int, whole: Int) {
+  require 0 <= part <= whole, mixed == a * (whole - part) + b * part
+  claim is_between(mixed, a * whole, b * whole)
+}
