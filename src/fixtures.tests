@@ -1,6 +1,7 @@
 // Values that the tests of several modules share.
 import ./air { Air, Temperature, Water }
 import ./saturation { Table }
+import ./zone { Zone }
 
 pub fn point(temperature: Temperature, water: Water) -> Air { Air { temperature, water } }
 
@@ -16,5 +17,24 @@ pub fn sea_level() -> Table {
     point(25, 20.17),
     point(30, 27.33),
     point(40, 49.14),
+  ])
+}
+
+// From 20 to 26 °C, and from about 30 to 60% humidity.
+pub fn usual_zone() -> Zone {
+  Zone([point(20, 4), point(26, 6), point(26, 12), point(20, 9)])
+}
+
+// A U, whose notch runs from 22 to 24 °C and down to 6 g/kg.
+pub fn notched_zone() -> Zone {
+  Zone([
+    point(20, 4),
+    point(26, 4),
+    point(26, 10),
+    point(24, 10),
+    point(24, 6),
+    point(22, 6),
+    point(22, 10),
+    point(20, 10),
   ])
 }

@@ -1,0 +1,91 @@
+// The comfort zone: a polygon on the chart, which needn't be convex. Its edge is part of it.
+import ./air { Air, Temperature, Water }
+import ./geometry { Mix, Segment }
+
+// The smallest rectangle around some points.
+pub data Bounds { coldest: Temperature, warmest: Temperature, driest: Water, wettest: Water }
+
+pub spec fn Bounds.surrounds(self, point: Air) -> Bool {
+  @coldest <= point.temperature <= @warmest and @driest <= point.water <= @wettest
+}
+
+pub fn Bounds.around(points: [Air]) -> Bounds {
+  require points.size > 0
+  claim every point in points { result.surrounds(point) }
+
+  Air { temperature, water } = points[0]
+  var bounds = Bounds { coldest: temperature, warmest: temperature, driest: water, wettest: water }
+  for point in points {
+    bounds.coldest = min(bounds.coldest, point.temperature)
+    bounds.warmest = max(bounds.warmest, point.temperature)
+    bounds.driest = min(bounds.driest, point.water)
+    bounds.wettest = max(bounds.wettest, point.water)
+  }
+
+  bounds
+}
+
+pub type Zone { pub readonly edges: List<Segment>, pub readonly bounds: Bounds }
+
+pub type ZoneError = too_few_corners | crosses_itself
+
+pub ZoneError is Shown {
+  fn text(self) -> Text {
+    match self {
+      :too_few_corners => "the comfort zone needs at least three different corners"
+      :crosses_itself => "the comfort zone's outline runs into itself; list the corners in order"
+    }
+  }
+}
+
+// The outline may run either way around, and may end by repeating its first corner.
+pub fn Zone.new(outline: [Air]) -> Zone {
+  var corners = copy outline
+  corners.dedup()
+  if corners.first() == corners.last() { _ = corners.pop() }
+  if corners.size < 3 { fail ZoneError.too_few_corners }
+
+  count = corners.size
+  edges = List.filled_by(count, i => Segment { start: corners[i], end: corners[(i + 1) % count] })
+  if crosses_itself(edges) { fail ZoneError.crosses_itself }
+
+  Zone { edges, bounds: Bounds.around(corners) }
+}
+
+// An outline with no area doubles back over one of its corners, so this finds that too.
+fn crosses_itself(edges: [Segment]) -> Bool {
+  for i, edge in edges {
+    for step in 2..edges.size {
+      other = edges[(i + step) % edges.size]
+      is_neighbor = step == edges.size - 1
+      if edge.contains(other.start) { return true }
+      if not is_neighbor and edge.crossing(other) is not none { return true }
+    }
+  }
+
+  false
+}
+
+pub fn Zone.corners(self) -> List<Air> { @edges.map(edge => edge.start) }
+
+// A point is in a polygon if it's on the outline, or a ray from it crosses an odd number of edges.
+pub spec fn Zone.holds(self, mix: Mix) -> Bool {
+  (any edge in @edges { mix.lies_on(edge) })
+    or @edges.count(edge => mix.lies_left_of(edge)) % 2 == 1
+}
+
+pub fn Zone.contains(self, point: Air) -> Bool {
+  claim result == @holds(Mix.unmixed(point))
+
+  @edges.any(edge => edge.contains(point))
+    or @edges.count(edge => edge.passes_right_of(point)) % 2 == 1
+}
+
+// The first comfortable mix on the way from air that's outside the zone, if there is one. A way
+// that runs along an edge enters at a corner, where it crosses the neighboring edge.
+pub fn Zone.entry(self, from: Air, to: Air) -> Mix? {
+  claim if result is some(mix) { mix.from == from and mix.to == to and @holds(mix) }
+
+  way = Segment { start: from, end: to }
+  @edges.filter_map(edge => way.crossing(edge)).min_by(mix => mix.share())
+}
