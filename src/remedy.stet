@@ -1,0 +1,115 @@
+// Chooses the simplest way to bring a room's air into the comfort zone.
+import ./air { Air }
+import ./geometry { Mix }
+import ./zone { Zone }
+
+// `warms` and `wets` say which way a machine moves the air: up (1), down (-1) or not at all.
+pub table Remedy    | label: Str           | warms: Int | wets: Int {
+  comfortable       | "Comfortable"        | 0          | 0
+  airing            | "Let in outdoor air" | 0          | 0
+  heat              | "Heat"               | 1          | 0
+  cool              | "Cool"               | -1         | 0
+  dry               | "Dry"                | 0          | -1
+  humidify          | "Humidify"           | 0          | 1
+  heat_and_dry      | "Heat and dry"       | 1          | -1
+  heat_and_humidify | "Heat and humidify"  | 1          | 1
+  cool_and_dry      | "Cool and dry"       | -1         | -1
+  cool_and_humidify | "Cool and humidify"  | -1         | 1
+}
+
+// `outcome` is the room's air once the remedy has been applied.
+pub data Advice { remedy: Remedy, outcome: Mix }
+
+pub fn advise(zone: Zone, indoor: Air, outdoor: Air) -> Advice {
+  claim result.is_sound(zone, indoor, outdoor)
+
+  if zone.contains(indoor) {
+    return Advice { remedy: :comfortable, outcome: Mix.unmixed(indoor) }
+  }
+
+  if zone.entry(indoor, outdoor) is some(outcome) { return Advice { remedy: :airing, outcome } }
+
+  outcome = smallest_single_change(zone, indoor) else nearest_corner(zone, indoor)
+  warms = (outcome.to.temperature - indoor.temperature).units.sign()
+  wets = (outcome.to.water - indoor.water).units.sign()
+  Advice { remedy: remedy_that(warms, wets), outcome }
+}
+
+// Only comfortable air is left alone. Other air ends up in the zone by the means that's named.
+pub spec fn Advice.is_sound(self, zone: Zone, indoor: Air, outdoor: Air) -> Bool {
+  target = @outcome.to
+  uses_named_means = if @remedy == :airing {
+    target == outdoor
+  } else {
+    @remedy.warms == (target.temperature.units - indoor.temperature.units).sign()
+      and @remedy.wets == (target.water.units - indoor.water.units).sign()
+  }
+
+  (@remedy == :comfortable) == zone.holds(Mix.unmixed(indoor))
+    and @outcome.from == indoor
+    and zone.holds(@outcome)
+    and uses_named_means
+}
+
+table remedy_that(warms: Int, wets: Int) -> Remedy {
+  0 | 0 => :comfortable
+  0 | 1 => :humidify
+  0 | _ => :dry
+  1 | 0 => :heat
+  1 | 1 => :heat_and_humidify
+  1 | _ => :heat_and_dry
+  _ | 0 => :cool
+  _ | 1 => :cool_and_humidify
+  _ | _ => :cool_and_dry
+}
+
+// Tries heating, cooling, drying and humidifying, each alone.
+fn smallest_single_change(zone: Zone, indoor: Air) -> Mix? {
+  claim if result is some(mix) { mix.from == indoor and zone.holds(mix) }
+
+  far_sides = [
+    Air { ..indoor, temperature: zone.bounds.warmest },
+    Air { ..indoor, temperature: zone.bounds.coldest },
+    Air { ..indoor, water: zone.bounds.driest },
+    Air { ..indoor, water: zone.bounds.wettest },
+  ]
+
+  far_sides.filter_map(to => zone.entry(indoor, to)).min_by(mix => effort(zone, mix))
+}
+
+// When no single change reaches the zone, all of it lies in one diagonal direction. So every
+// corner calls for the same pair of changes, and the least effort is at one of them.
+fn nearest_corner(zone: Zone, indoor: Air) -> Mix {
+  claim result.from == indoor and zone.holds(result)
+
+  moves = zone.edges.map(edge => Mix { from: indoor, to: edge.start, part: 1, whole: 1 })
+  moves.min_by(mix => effort(zone, mix)) else panic("a zone has corners")
+}
+
+// Degrees and grams can't be compared as they are, so each counts as a share of the zone's extent.
+fn effort(zone: Zone, mix: Mix) -> F64 {
+  width = F64(zone.bounds.warmest - zone.bounds.coldest)
+  height = F64(zone.bounds.wettest - zone.bounds.driest)
+  degrees_added(mix).abs() / width + grams_added(mix).abs() / height
+}
+
+fn degrees_added(mix: Mix) -> F64 { F64(mix.to.temperature - mix.from.temperature) * mix.share() }
+fn grams_added(mix: Mix) -> F64 { F64(mix.to.water - mix.from.water) * mix.share() }
+
+// The least that's needed to reach the zone, such as "+1.50 °C", or none for comfortable air.
+pub fn Advice.amount(self) -> Text? {
+  if @remedy == :comfortable { return none }
+  if @remedy == :airing {
+    return "{(@outcome.share() * 100.0).to_fixed(1)}% outdoor air"
+  }
+
+  var changes = List<Text>()
+  if @remedy.warms != 0 { changes.push("{signed(degrees_added(@outcome))} °C") }
+  if @remedy.wets != 0 { changes.push("{signed(grams_added(@outcome))} g/kg") }
+  changes.join(" and ")
+}
+
+fn signed(change: F64) -> Text {
+  sign = if change < 0.0 { "-" } else { "+" }
+  "{sign}{change.abs().to_fixed(2)}"
+}

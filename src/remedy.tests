@@ -1,0 +1,52 @@
+import ./air { Temperature, Water }
+import ./fixtures { notched_zone, point, usual_zone }
+
+fn summary(zone: Zone, indoor: Air, outdoor: Air) -> Text {
+  advice = advise(zone, indoor, outdoor)
+  "{advice.remedy.label}: {advice.amount() else "nothing"}"
+}
+
+// The outdoor air is the same as the room's, so it's of no use.
+fn without_airing(temperature: Temperature, water: Water) -> Text {
+  summary(usual_zone(), point(temperature, water), point(temperature, water))
+}
+
+test "each side of the zone has its remedy" {
+  expect without_airing(23, 8) == "Comfortable: nothing"
+  expect without_airing(18.5, 6) == "Heat: +1.50 °C"
+  expect without_airing(29, 10) == "Cool: -3.00 °C"
+  expect without_airing(23, 13) == "Dry: -2.50 g/kg"
+  expect without_airing(23, 3) == "Humidify: +2.00 g/kg"
+  expect without_airing(19, 13) == "Heat and dry: +1.00 °C and -4.00 g/kg"
+  expect without_airing(17, 3) == "Heat and humidify: +3.00 °C and +1.00 g/kg"
+  expect without_airing(30, 16) == "Cool and dry: -4.00 °C and -4.00 g/kg"
+  expect without_airing(30, 3) == "Cool and humidify: -4.00 °C and +3.00 g/kg"
+}
+
+test "of two single changes that would do, the smaller is chosen" {
+  expect without_airing(22, 11) == "Dry: -1.00 g/kg"
+  leaning = Zone([point(22, 2), point(28, 2), point(26, 12), point(20, 12)])
+  expect summary(leaning, point(21, 4), point(21, 4)) == "Heat: +0.60 °C"
+}
+
+test "one change is simpler than two, even if it only reaches a corner" {
+  expect without_airing(19, 12) == "Heat: +7.00 °C"
+  expect without_airing(26, 15) == "Dry: -3.00 g/kg"
+}
+
+test "airing can work when the outdoor air is itself uncomfortable" {
+  expect summary(usual_zone(), point(28, 10), point(12, 7))
+    == "Let in outdoor air: 12.5% outdoor air"
+}
+
+test "outdoor air that stops short of the zone, or passes it by, is no remedy" {
+  expect advise(usual_zone(), point(28, 10), point(26, 10)).remedy == :airing
+  expect advise(usual_zone(), point(28, 10), point(26.01, 10)).remedy == :cool
+  expect advise(usual_zone(), point(28, 11.5), point(22, 16)).remedy == :cool
+  expect advise(usual_zone(), point(21, 11), point(0, 3)).remedy == :dry
+  expect advise(notched_zone(), point(23, 12), point(23, 7)).remedy == :dry
+}
+
+test "a comfortable room isn't aired" {
+  expect advise(usual_zone(), point(20, 4), point(23, 8)).remedy == :comfortable
+}
