@@ -1,0 +1,109 @@
+// Reads a CSV file by its column names. Each line is a row, so damage never spreads to the next.
+import csv
+import printf
+import ./air { Degrees, Grams, Humidity, Percent, Temperature, Water }
+
+const max_quoted_bytes = 40
+
+// What's wrong with a line, in words that are safe to print.
+pub data Flaw { line: Int, reason: Text }
+
+pub Flaw is Shown {
+  fn text(self) -> Text { "line {@line}: {@reason}" }
+}
+
+pub type Row { pub readonly line: Int, content: Content }
+type Content = cells(List<Text>) | damaged(csv.ErrorKind)
+
+pub type Sheet { header_line: Int, names: List<Text>, pub readonly rows: List<Row> }
+
+pub fn Sheet.read(file: [u8], required: [Str]) -> Sheet {
+  var rows = split_rows(file)
+  if rows.is_empty() { fail Flaw { line: 1, reason: "the file is empty" } }
+
+  header = rows.remove(0)
+  names = header.cells().map(name => name.lower_ascii())
+  sheet = Sheet { header_line: header.line, names, rows }
+  for name in required { _ = sheet.one_of([name]) }
+  sheet
+}
+
+// Leaves out blank lines, and those with only commas, which spreadsheets write for blank rows.
+fn split_rows(file: [u8]) -> List<Row> {
+  var reader = csv.line_reader(','), rows = List<Row>(), line = 0
+  for text in file.split('\n') {
+    line += 1
+    var step = reader.add_line(concat([text, "\n"]))
+    if reader.is_mid_row() { step = reader.end() }
+    match step {
+      :row if reader.row.all(cell => cell.is_blank()) => {}
+      :row => rows.push(Row { line, content: :cells(reader.row.map(cell => Text(cell.trim()))) })
+      :invalid(kind) => rows.push(Row { line, content: :damaged(kind) })
+      :need_input => {}
+    }
+  }
+
+  rows
+}
+
+fn Row.cells(self) -> [Text] {
+  match @content {
+    :cells(cells) => cells
+    :damaged(kind) => fail Flaw { line: @line, reason: "{kind.message()}" }
+  }
+}
+
+// Which of these columns the sheet has. It must have just one.
+pub fn Sheet.one_of(self, choices: [Str]) -> Text {
+  [name] = @names.filter(name => choices.has(name)) else {
+    reason = "the header needs exactly one column named {choices.join(" or ")}"
+    fail Flaw { line: @header_line, reason }
+  }
+
+  name
+}
+
+pub type Cell { line: Int, column: Text, pub readonly text: Text }
+
+pub fn Sheet.cell(self, row: Row, column: Str) -> Cell {
+  cells = row.cells()
+
+  // Extra cells often come from decimal commas, which shift the values into the wrong columns.
+  if cells.size != @names.size {
+    fail Flaw { line: row.line, reason: "expected {@names.size} cells, but found {cells.size}" }
+  }
+
+  at = @names.find_where(name => name == column) else panic("the header was checked")
+  Cell { line: row.line, column, text: cells[at] }
+}
+
+pub fn Cell.flaw(self, complaint: Str) -> Flaw {
+  if @text.is_empty() { return Flaw { line: @line, reason: "{@column} is missing" } }
+
+  shown = printf.replace_control_chars(@text.first_bytes(max_quoted_bytes))
+  ellipsis = if @text.size > max_quoted_bytes { "…" } else { "" }
+  Flaw { line: @line, reason: "{@column} \"{shown}{ellipsis}\" {complaint}" }
+}
+
+// Rounds to the places of D, since loggers write such values as 21.399999999999999. Returns none
+// for a number that's too large for D.
+fn Cell.decimal<D: Decimal>(self) -> D? {
+  number = @text.to_float() else fail @flaw("isn't a number")
+  if number.is_nan() { fail @flaw("isn't a number") }
+  D.from_float(number, :half_up)
+}
+
+pub fn Cell.temperature(self) -> Temperature {
+  if @decimal<Degrees>() is some(value) and Temperature.of(value) is some(valid) { return valid }
+  fail @flaw("isn't between absolute zero and 1,000 °C")
+}
+
+pub fn Cell.humidity(self) -> Humidity {
+  if @decimal<Percent>() is some(value) and Humidity.of(value) is some(valid) { return valid }
+  fail @flaw("isn't between 0 and 100%")
+}
+
+pub fn Cell.water(self) -> Water {
+  if @decimal<Grams>() is some(value) and Water.of(value) is some(valid) { return valid }
+  fail @flaw("isn't between 0 and 1,000,000 g/kg")
+}
