@@ -1,6 +1,7 @@
 // The proofs show that advice works, but not that nothing simpler would. This model checks that by
 // brute force, on a grid so small that corners, edges and readings often coincide.
 import math { pi }
+import random
 import ./air { Air, Temperature, Water }
 import ./remedy { Remedy, advise }
 import ./zone { Zone }
@@ -73,10 +74,20 @@ fn outline_from(candidates: [Spot]) -> List<Spot> {
   outline
 }
 
-test "no simpler remedy is missed" (candidates: [Spot; 10], indoor: Spot, outdoor: Spot) {
-  outline = outline_from(candidates)
+fn random_spot(edit rng: random.Rng) -> Spot {
+  Spot { x: rng.below(last + 1), y: rng.below(last + 1) }
+}
+
+// Spots are drawn evenly from a seed. Generated ones repeat so often that they make few polygons.
+test "no simpler remedy is missed" (seed: u32) {
+  var rng = random.new(seed)
+  outline = outline_from(List.filled_by(3 + rng.below(15), _ => random_spot(edit rng)))
   if outline.size < 3 { return }
 
-  advice = advise(Zone(outline.map(corner => corner.air())), indoor.air(), outdoor.air())
-  expect simplest_remedies(outline, indoor, outdoor).has(advice.remedy)
+  zone = Zone(outline.map(corner => corner.air()))
+  for _ in 0..10 {
+    (indoor, outdoor) = (random_spot(edit rng), random_spot(edit rng))
+    advice = advise(zone, indoor.air(), outdoor.air())
+    expect simplest_remedies(outline, indoor, outdoor).has(advice.remedy)
+  }
 }
