@@ -38,3 +38,7 @@ pub fn notched_zone() -> Zone {
     point(20, 10),
   ])
 }
+
+pub fn log_of(rows: [Str]) -> Text {
+  "time,indoor_c,indoor_rh,outdoor_c,outdoor_rh\n{rows.join("\n")}\n"
+}

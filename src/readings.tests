@@ -1,0 +1,55 @@
+import ./fixtures { log_of, point, sea_level }
+
+fn flaws(rows: [Str]) -> List<Text> {
+  Readings.read(log_of(rows), sea_level()).left_off.map(flaw => "{flaw}")
+}
+
+test "a row becomes two points on the chart" {
+  expect Readings.read(log_of(["2026-01-05 07:00,20,100,-20,0"]), sea_level()).valid == [
+    Reading {
+      time: "2026-01-05 07:00",
+      indoor: Sample { air: point(20, 14.76), humidity: 100 },
+      outdoor: Sample { air: point(-20, 0), humidity: 0 },
+    },
+  ]
+}
+
+test "impossible readings are listed" {
+  expect flaws([
+    "2026-01-05 00:00,21,104,5,80",
+    "2026-01-05 01:00,21,40,5,-1",
+    "2026-01-05 02:00,-999,40,5,80",
+    "2026-01-05 03:00,21,40,85,80",
+    "2026-01-05 04:00,21,40,,",
+    "2026-02-30 05:00,21,40,5,80",
+    "2026-01-05 06:00,21,5,40,5,80",
+  ])
+    == [
+      `line 2: indoor_rh "104" isn't between 0 and 100%`,
+      `line 3: outdoor_rh "-1" isn't between 0 and 100%`,
+      `line 4: indoor_c "-999" isn't between absolute zero and 1,000 °C`,
+      `line 5: outdoor_c "85" is outside the table (-20.00 to 40.00 °C)`,
+      "line 6: outdoor_c is missing",
+      `line 7: time "2026-02-30 05:00" isn't a time such as 2026-01-31 14:00`,
+      "line 8: expected 5 cells, but found 6",
+    ]
+}
+
+test "an hour counts once, however it's written" {
+  again = each("2026-01-05 07:00", "2026-01-05T07:59:59.5", "2026-01-05T08:00+01:00")
+  expect flaws(["2026-01-05 07:00,21,40,5,80", "{again},21,40,5,80"])
+    == ["line 3: time \"{again}\" repeats the hour of line 2"]
+}
+
+test "a bad row doesn't use up its hour" {
+  expect flaws(["2026-01-05 07:00,21,,5,80", "2026-01-05 07:01,21,40,5,80"])
+    == ["line 2: indoor_rh is missing"]
+}
+
+test "hours follow the logger's clock" {
+  expect start_of_hour("2026-10-25T02:00+02:00") != start_of_hour("2026-10-25T02:00+01:00")
+  expect start_of_hour(each("1970-01-01T06:01+05:30", "1970-01-01T06:59+05:30")) == 1800
+  expect start_of_hour("1969-12-31 23:30") == -3600
+  expect start_of_hour("9999-12-31 23:00") is not none
+  expect start_of_hour(each("", "2026-01-05", "2026-01-05 24:00", "2026-01-05 07:0é")) is none
+}
