@@ -1,6 +1,8 @@
 // Values that the tests of several modules share.
 import ./air { Air, Temperature, Water }
+import ./readings { Readings }
 import ./saturation { Table }
+import ./survey { Survey }
 import ./zone { Zone }
 
 pub fn point(temperature: Temperature, water: Water) -> Air { Air { temperature, water } }
@@ -42,3 +44,16 @@ pub fn notched_zone() -> Zone {
 pub fn log_of(rows: [Str]) -> Text {
   "time,indoor_c,indoor_rh,outdoor_c,outdoor_rh\n{rows.join("\n")}\n"
 }
+
+pub fn survey_of(rows: [Str]) -> Survey {
+  Survey(Readings.read(log_of(rows), sea_level()), sea_level(), usual_zone(), 0.7)
+}
+
+// Two hours to heat, one to air, a comfortable one with a wet wall, and an impossible one.
+pub const mixed_day: [Str] = [
+  "2026-01-05 00:00,17,50,2,80",
+  "2026-01-05 01:00,28,40,15,60",
+  "2026-01-05 02:00,21,104,2,80",
+  "2026-01-05 03:00,21,55,-15,80",
+  "2026-01-05 04:00,18.5,45,2,80",
+]

@@ -9,6 +9,13 @@ pub data Sample { air: Air, humidity: Humidity }
 pub data Reading { time: Text, indoor: Sample, outdoor: Sample }
 pub data Readings { valid: List<Reading>, left_off: List<Flaw> }
 
+pub Sample is Shown {
+  fn text(self) -> Text {
+    temperature = @air.temperature.text().without_trailing_zeros()
+    "{temperature} °C and {@humidity.text().without_trailing_zeros()}%"
+  }
+}
+
 spec fn Sample.is_possible(self, saturation: Table) -> Bool {
   0 <= @humidity <= 100
     and saturation.covers(@air.temperature)

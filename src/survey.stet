@@ -1,0 +1,68 @@
+// Everything that's known about a room. The report and the chart both show this, and decide
+// nothing.
+import ./readings { Reading, Readings }
+import ./remedy { Advice, Remedy, advise }
+import ./saturation { Table }
+import ./sheet { Flaw }
+import ./wall { Factor, Wall }
+import ./zone { Zone }
+
+pub data Hour { reading: Reading, advice: Advice, wall: Wall }
+
+pub type Survey {
+  pub readonly saturation: Table,
+  pub readonly zone: Zone,
+  pub readonly wall_factor: Factor,
+  pub readonly hours: List<Hour>,
+  pub readonly left_off: List<Flaw>,
+}
+  claim every hour in @hours {
+    hour.advice.is_sound(@zone, hour.reading.indoor.air, hour.reading.outdoor.air)
+  }
+
+pub fn Survey.new(log: Readings, saturation: Table, zone: Zone, wall_factor: Factor) -> Survey {
+  claim result.hours.map(hour => hour.reading) == log.valid and result.left_off == log.left_off
+
+  hours = log.valid.map(reading => {
+    (indoor, outdoor) = (reading.indoor.air, reading.outdoor.air)
+    Hour {
+      reading,
+      advice: advise(zone, indoor, outdoor),
+      wall: Wall.between(indoor, outdoor.temperature, wall_factor, saturation),
+    }
+  })
+
+  Survey { saturation, zone, wall_factor, hours, left_off: log.left_off }
+}
+
+// A line of the legend.
+pub data Tally { remedy: Remedy, hours: Int }
+
+pub fn Survey.tallies(self) -> List<Tally> {
+  claim result.map(tally => tally.remedy) == Remedy.all
+  claim every tally in result {
+    tally.hours == @hours.count(hour => hour.advice.remedy == tally.remedy)
+  }
+
+  claim result.sum(tally => tally.hours) == @hours.size
+
+  Remedy.all.map(remedy => Tally {
+    remedy,
+    hours: @hours.count(hour => hour.advice.remedy == remedy),
+  })
+}
+
+pub fn Survey.wet_wall_hours(self) -> Int { @hours.count(hour => hour.wall.is_wet) }
+
+pub Hour is Shown {
+  fn text(self) -> Text {
+    var text = "{@reading.time}: {@reading.indoor} indoors, {@reading.outdoor} outdoors."
+    text += " {@advice.remedy.label}"
+    if @advice.amount() is some(amount) { text += ": {amount}" }
+    if @wall.is_wet {
+      text += ". Condensation risk on a wall at {@wall.surface} °C"
+    }
+
+    text + "."
+  }
+}

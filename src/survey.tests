@@ -1,0 +1,15 @@
+import ./fixtures { mixed_day, survey_of }
+
+test "valid hours are counted by remedy, and wet walls apart from that" {
+  survey = survey_of(mixed_day)
+  expect survey.tallies().map(tally => tally.hours) == [1, 1, 2, 0, 0, 0, 0, 0, 0, 0]
+  expect survey.wet_wall_hours() == 1
+  expect survey.left_off.map(flaw => flaw.line) == [4]
+}
+
+test "an hour is described with its remedy, and any risk" {
+  hours = survey_of(mixed_day).hours
+  expect "{hours[0]}"
+    == "2026-01-05 00:00: 17 °C and 50% indoors, 2 °C and 80% outdoors. Heat: +3.00 °C."
+  expect "{hours[2]}".ends_with("Comfortable. Condensation risk on a wall at 10.20 °C.")
+}
