@@ -1,5 +1,4 @@
-// Everything that's known about a room. The report and the chart both show this, and decide
-// nothing.
+// All that's known about a room. The report and the chart both show this, and decide nothing.
 import ./readings { Reading, Readings }
 import ./remedy { Advice, Remedy, advise }
 import ./saturation { Table }
@@ -50,6 +49,14 @@ pub fn Survey.tallies(self) -> List<Tally> {
     remedy,
     hours: @hours.count(hour => hour.advice.remedy == remedy),
   })
+}
+
+pub type Share = Decimal(1)
+
+// Each tally's percentage, rounded so that they add up to 100. They're all 0 if there are no hours.
+pub fn percentages(tallies: [Tally]) -> List<Share> {
+  if tallies.all(tally => tally.hours == 0) { return tallies.map(_ => Share(0)) }
+  Share(100).split_by_weights(tallies.map(tally => tally.hours)) else panic("no count is negative")
 }
 
 pub fn Survey.wet_wall_hours(self) -> Int { @hours.count(hour => hour.wall.is_wet) }

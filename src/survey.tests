@@ -13,3 +13,9 @@ test "an hour is described with its remedy, and any risk" {
     == "2026-01-05 00:00: 17 °C and 50% indoors, 2 °C and 80% outdoors. Heat: +3.00 °C."
   expect "{hours[2]}".ends_with("Comfortable. Condensation risk on a wall at 10.20 °C.")
 }
+
+test "percentages add up to 100, and a remedy with no hours gets none" (counts: [u8; 10]) {
+  shares = percentages(counts.map(hours => Tally { remedy: :heat, hours }))
+  expect shares.sum() == if counts.any(hours => hours > 0) { 100 } else { 0 }
+  for i, hours in counts { expect hours > 0 or shares[i] == 0 }
+}
