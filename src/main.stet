@@ -2,6 +2,7 @@
 import cli
 import io
 import system
+import ./chart/page
 import ./readings { Readings }
 import ./report
 import ./setup
@@ -13,11 +14,13 @@ data Options {
   readings: cli.File,  // CSV with time, indoor_c, indoor_rh, outdoor_c and outdoor_rh
   saturation: cli.File,  // CSV of how much water air can hold, with temp_c and g_per_kg
   comfort: cli.File,  // CSV of the comfort zone's corners, with temp_c and either rh or g_per_kg
+  out: cli.File,  // where to save the chart, as SVG
+  title: Text = "Room air comfort",  // the chart's heading
   wall_factor: wall.Factor = 0.7,  // how warm the coldest wall is, from outdoors to indoors
   list: Bool,  // also print every hour, sorted by remedy
 }
 
-Options is cli.Cli { readings as "READINGS" }
+Options is cli.Cli { readings as "READINGS", out as "-o --out" }
 
 data Failure { exit_code: u8, message: Text }
 
@@ -41,14 +44,28 @@ fn read_survey(options: Options) -> Survey {
   Survey(log, saturation, zone, options.wall_factor)
 }
 
+fn save_chart(options: Options, svg: Str) {
+  for input in [options.readings, options.saturation, options.comfort] {
+    if io.is_same_file(input.path(), options.out.path()) {
+      fail bad_input(input, "the chart would overwrite this input")
+    }
+  }
+
+  io.save_or_print(options.out.path(), add => add(svg))
+}
+
 fn write_results(options: Options, room: Survey) {
+  save_chart(options, page.draw(room, options.title))
   io.write_stdout(report.summary(room))
   if options.list { io.write_stdout("\n{report.hour_list(room)}") }
 }
 
 fn run(options: Options) {
   room = read_survey(options)
-  write_results(options, room) catch e { fail Failure { exit_code: 3, message: "{e.unquoted()}" } }
+  write_results(options, room) catch io.Error(e) {
+    fail Failure { exit_code: 3, message: "{e.unquoted()}" }
+  }
+
   if room.hours.is_empty() {
     fail Failure { exit_code: 1, message: "there are no valid readings" }
   }

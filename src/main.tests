@@ -1,8 +1,8 @@
 // These tests run the real main on a simulated machine.
-import server/scenarios { CommandResult, run_command, write_file }
+import server/scenarios { CommandResult, check_all_or_nothing, read_file, run_command, write_file }
 import ./fixtures { log_of, mixed_day, sea_level }
 
-const command = "log.csv --saturation table.csv --comfort zone.csv"
+const command = "log.csv --saturation table.csv --comfort zone.csv -o chart.svg"
 
 fn with_tool(scene: fn()) {
   table_rows = sea_level().rows.map(row => "{row.temperature},{row.water}\n").join("")
@@ -76,5 +76,35 @@ test "--wall-factor changes the risk, and has to be from 0 to 1" with scenarios 
   with_tool(() => {
     expect run_command("{command} --wall-factor 0.9").stdout.contains("Condensation risk        0")
     expect run_command("{command} --wall-factor 1.1").exit_code == 2
+  })
+}
+
+test "the chart is saved, with its title" with scenarios {
+  with_tool(() => {
+    expect run_command("{command} --title Den").exit_code == 0
+    expect read_file("chart.svg") is some(svg) and svg.starts_with("<svg") and svg.contains(">Den<")
+  })
+}
+
+test "the chart never overwrites an input" with scenarios {
+  input = each("log.csv", "table.csv", "zone.csv")
+  with_tool(() => {
+    before = read_file(input)
+    expect run_command(command.replace("chart.svg", "./{input}"))
+      == refusal("{input}: the chart would overwrite this input")
+    expect read_file(input) == before
+  })
+}
+
+test "a chart that can't be saved is a failure" with scenarios {
+  with_tool(() => {
+    expect run_command(command.replace("chart", "gone/chart")).exit_code == 3
+  })
+}
+
+test "whatever fails, the chart is the old one or the new one" with scenarios {
+  with_tool(() => {
+    write_file("chart.svg", "old")
+    check_all_or_nothing(command)
   })
 }

@@ -16,7 +16,7 @@ awk 'BEGIN {
     }
 }' > log.csv
 
-"$PROGRAM" log.csv --saturation table.csv --comfort zone.csv > report
+"$PROGRAM" log.csv --saturation table.csv --comfort zone.csv -o chart.svg > report
 
 expect_equal() {
   [ "$2" -eq "$3" ] || { echo "$1: expected $2, but got $3"; exit 1; }
@@ -24,3 +24,4 @@ expect_equal() {
 
 expect_equal "the report's total" 80560 "$(head -n 10 report | tr -d , | awk '{ n += $(NF - 1) } END { print n }')"
 expect_equal "rows listed" 80 "$(grep -c 'indoor_rh "104"' report)"
+expect_equal "hours drawn" 80560 "$(grep -c '<title>20' chart.svg)"

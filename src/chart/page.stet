@@ -1,0 +1,31 @@
+// The whole picture, as an SVG file.
+import markup { Html }
+import ../survey { Survey }
+import ./frame { Frame, left }
+import ./marks
+import ./paper
+
+const width = 1240
+const height = 756
+
+pub fn draw(room: Survey, title: Str) -> Text {
+  var points = room.zone.corners()
+  for hour in room.hours {
+    points.extend([hour.reading.indoor.air, hour.reading.outdoor.air])
+  }
+
+  plot = Frame.around(points, room.saturation)
+
+  svg: Html = """
+    <svg xmlns="http://www.w3.org/2000/svg" width="{width}" height="{height}" viewBox="0 0 {width} {height}"
+      font-family="Helvetica, Arial, sans-serif" font-size="13" fill="#1f2933">
+    <rect width="{width}" height="{height}" fill="#fff"/>
+    <text x="{left}" y="48" font-size="24" font-weight="bold">{title}</text>
+    <text x="{left}" y="72" font-size="14" fill="#52606d">Each colored mark is an hour indoors, sorted by the simplest way to make it comfortable.</text>
+    {paper.draw(plot, room.saturation)}
+    {marks.draw(plot, room)}
+    </svg>
+
+    """
+  svg.xml()
+}

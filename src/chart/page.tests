@@ -1,0 +1,35 @@
+import ../fixtures { mixed_day, survey_of }
+
+// What's in the group with this id.
+fn group(svg: Str, id: Str) -> Text {
+  (_, some(rest)) = svg.replace("'", "\"").cut_text("<g id=\"{id}\"") else panic("no such group")
+  rest.cut_text("</g>").0
+}
+
+test "each valid hour is drawn once, in its remedy's color, and an impossible one isn't" {
+  room = survey_of(mixed_day)
+  svg = draw(room, "Den")
+  hours = group(svg, "hours")
+  for tally in room.tallies() {
+    expect hours.count(marks.look(tally.remedy).color) == tally.hours
+  }
+
+  expect hours.count("<path") == 4 and not hours.contains("02:00")
+  expect group(svg, "outdoor").count("<circle") == 4
+  expect group(svg, "mixes").count("<path") == 1
+}
+
+test "a ring is around the hour with a wet wall, and no other" {
+  svg = draw(survey_of(mixed_day), "Den")
+
+  // The axes run from -20 to 30 °C and up to 14 g/kg, and the hour has 21 °C and 8.613 g/kg.
+  expect group(svg, "hours")
+    .lines()
+    .any(line => line.contains("M696 327m") and line.contains("03:00"))
+  expect group(svg, "condensation").contains(`cx="696" cy="327"`)
+  expect group(svg, "condensation").count("<circle") == 1
+}
+
+test "a title can't add markup" {
+  expect draw(survey_of([]), "<b>&").contains("&lt;b&gt;&amp;")
+}
