@@ -61,9 +61,14 @@ pub fn zone_shape(corners: [Pixel]) -> Html {
   "<path d='{path_through(corners)}z' fill='{color}' fill-opacity='0.14' stroke='{color}' stroke-width='1.6'/>"
 }
 
-pub fn remedy_mark(at: Pixel, remedy: Remedy, tooltip: Str) -> Html {
+fn remedy_mark(at: Pixel, remedy: Remedy, tooltip: Str) -> Html {
   Look { color, outline } = look(remedy)
   "<path d='M{at.text()}{outline}' fill='{color}' stroke='#fff' stroke-width='0.5'><title>{tooltip}</title></path>\n"
+}
+
+pub fn remedy_swatch(at: Pixel, remedy: Remedy) -> Html {
+  Look { color, outline } = look(remedy)
+  "<path transform='translate({at.text()}) scale(1.5)' d='{outline}' fill='{color}'/>"
 }
 
 pub fn outdoor_mark(at: Pixel) -> Html {

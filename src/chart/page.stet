@@ -2,11 +2,12 @@
 import markup { Html }
 import ../survey { Survey }
 import ./frame { Frame, left }
+import ./legend
 import ./marks
 import ./paper
 
 const width = 1240
-const height = 756
+const chart_height = 756
 
 pub fn draw(room: Survey, title: Str) -> Text {
   var points = room.zone.corners()
@@ -15,6 +16,8 @@ pub fn draw(room: Survey, title: Str) -> Text {
   }
 
   plot = Frame.around(points, room.saturation)
+  (left_off, list_height) = legend.left_off(room, chart_height)
+  height = chart_height + list_height
 
   svg: Html = """
     <svg xmlns="http://www.w3.org/2000/svg" width="{width}" height="{height}" viewBox="0 0 {width} {height}"
@@ -24,6 +27,8 @@ pub fn draw(room: Survey, title: Str) -> Text {
     <text x="{left}" y="72" font-size="14" fill="#52606d">Each colored mark is an hour indoors, sorted by the simplest way to make it comfortable.</text>
     {paper.draw(plot, room.saturation)}
     {marks.draw(plot, room)}
+    {legend.draw(room)}
+    {left_off}
     </svg>
 
     """

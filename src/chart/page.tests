@@ -33,3 +33,36 @@ test "a ring is around the hour with a wet wall, and no other" {
 test "a title can't add markup" {
   expect draw(survey_of([]), "<b>&").contains("&lt;b&gt;&amp;")
 }
+
+fn texts(svg: Str) -> List<Text> {
+  svg.split_text("<text").list()[1..].map(part => Text(part.cut('<').0.cut('>').1 else ""))
+}
+
+test "the legend shows each count, their total, and the hours at risk" {
+  svg = draw(survey_of(mixed_day), "Den")
+  cells = texts(group(svg, "counts"))
+  expect cells[1..].chunks(3).map(row => row.join(" ")) == [
+    "Comfortable 1 25.0%",
+    "Let in outdoor air 1 25.0%",
+    "Heat 2 50.0%",
+    "Cool 0 0.0%",
+    "Dry 0 0.0%",
+    "Humidify 0 0.0%",
+    "Heat and dry 0 0.0%",
+    "Heat and humidify 0 0.0%",
+    "Cool and dry 0 0.0%",
+    "Cool and humidify 0 0.0%",
+    "Valid hours 4",
+  ]
+  expect texts(group(svg, "key")).has("Condensation risk: 1 hour")
+}
+
+test "rows that were left off are listed under the chart" {
+  expect texts(group(draw(survey_of(mixed_day), "Den"), "left-off"))[0]
+    == "1 row left off the chart"
+  expect not draw(survey_of(mixed_day[..2]), "Den").contains("left off")
+
+  lines = texts(group(draw(survey_of(["x"; 13]), "Den"), "left-off"))
+  expect lines[10..]
+    == ["line 11: expected 5 cells, but found 1", "and 3 more, in the printed report"]
+}

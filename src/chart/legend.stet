@@ -1,0 +1,101 @@
+// The words around the plot: the counts and the key beside it, and the rows left off below it.
+import markup { Html }
+import ../survey { Survey, percentages }
+import ./frame { Pixel }
+import ./marks
+
+// The legend's columns and rows, in pixels.
+const left = 930
+const label_x = 954
+const count_x = 1146
+const right = 1204
+const counts_top = 110
+const count_height = 35
+const key_top = 562
+const key_height = 26
+const flaw_height = 18
+
+// The printed report lists every row that was left off. The picture has room for this many.
+const max_flaws = 10
+
+pub fn draw(room: Survey) -> Html {
+  "<g id='counts'>{counts(room)}</g>\n<g id='key'>{key(room)}</g>"
+}
+
+fn counts(room: Survey) -> List<Html> {
+  tallies = room.tallies()
+  shares = percentages(tallies)
+  var y = counts_top
+  var rows: List<Html> = [heading(left, y, "Hours, by simplest remedy")]
+  for i, tally in tallies {
+    y += count_height
+    ink = if tally.hours == 0 { "#8793a0" } else { "#1f2933" }
+    bar = F64(shares[i]) / 100.0 * F64(right - label_x)
+    rows.push("""
+      {marks.remedy_swatch(beside(y), tally.remedy)}
+      <text x="{label_x}" y="{y}" fill="{ink}">{tally.remedy.label}</text>
+      <text x="{count_x}" y="{y}" fill="{ink}" text-anchor="end">{tally.hours.with_commas()}</text>
+      <text x="{right}" y="{y}" fill="{ink}" text-anchor="end">{shares[i].text()}%</text>
+      <rect x="{label_x}" y="{y + 6}" width="{right - label_x}" height="5" fill="#edf1f4"/>
+      <rect x="{label_x}" y="{y + 6}" width="{bar.to_fixed(1)}" height="5" fill="{marks.look(tally.remedy).color}"/>
+      """)
+  }
+
+  y += count_height
+  rows.push("""
+    <text x="{label_x}" y="{y}" font-weight="bold">Valid hours</text>
+    <text x="{count_x}" y="{y}" font-weight="bold" text-anchor="end">{room.hours.size.with_commas()}</text>
+    """)
+  rows
+}
+
+fn key(room: Survey) -> Html {
+  (zone, outdoor, mixes, wet) = (key_row(0), key_row(1), key_row(2), key_row(3))
+  box = [(-7.0, 6.0), (7.0, 4.0), (7.0, -7.0), (-7.0, -3.0)].map(((dx, dy)) => beside(zone, dx, dy))
+  """
+    <path d="M{left} {key_top - 32}H{right}" stroke="#d5dde4"/>
+    {marks.zone_shape(box)}
+    <text x="{label_x}" y="{zone}">Comfort zone</text>
+    {marks.outdoor_mark(beside(outdoor))}
+    <text x="{label_x}" y="{outdoor}">Outdoor air</text>
+    {marks.mixing_line(beside(mixes, -7.0, 3.0), beside(mixes, 7.0, -3.0))}
+    <text x="{label_x}" y="{mixes}">Mixes of indoor and outdoor air</text>
+    {marks.condensation_ring(beside(wet))}
+    <text x="{label_x}" y="{wet}" font-weight="bold">Condensation risk: {room.wet_wall_hours().with_noun("hour", "hours")}</text>
+    <text x="{label_x}" y="{wet + 18}" font-size="12" fill="#52606d">A cold wall (factor {room.wall_factor.text().without_trailing_zeros()}) reaches the dew</text>
+    <text x="{label_x}" y="{wet + 34}" font-size="12" fill="#52606d">point. These hours are also counted above.</text>
+    """
+}
+
+fn key_row(index: Int) -> Int { key_top + index * key_height }
+
+// Where the symbol goes for a line of text with this baseline.
+fn beside(baseline: Int, dx: F64 = 0.0, dy: F64 = 0.0) -> Pixel {
+  Pixel { x: F64(left + 8) + dx, y: F64(baseline - 4) + dy }
+}
+
+fn heading(x: Int, y: Int, text: Str) -> Html {
+  "<text x='{x}' y='{y}' font-size='15' font-weight='bold'>{text}</text>\n"
+}
+
+// Returns the list, and the height that it adds to the page.
+pub fn left_off(room: Survey, top: Int) -> (Html, Int) {
+  count = room.left_off.size
+  if count == 0 { return ("", 0) }
+
+  var lines = room.left_off.first_items(max_flaws).map(flaw => "{flaw}")
+  if count > max_flaws {
+    lines.push("and {(count - max_flaws).with_commas()} more, in the printed report")
+  }
+
+  var y = top + flaw_height
+  var rows: List<Html> = [
+    heading(frame.left, y - 4, "{count.with_noun("row", "rows")} left off the chart"),
+  ]
+  for line in lines {
+    y += flaw_height
+    rows.push("<text x='{frame.left}' y='{y}' fill='#52606d'>{line}</text>\n")
+  }
+
+  ("<g id='left-off'>{rows}</g>", y + 2 * flaw_height - top)
+}
