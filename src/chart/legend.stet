@@ -3,6 +3,7 @@ import markup { Html }
 import ../survey { Survey, percentages }
 import ./frame { Pixel }
 import ./marks
+import ./paper
 
 // The legend's columns and rows, in pixels.
 const left = 930
@@ -11,7 +12,7 @@ const count_x = 1146
 const right = 1204
 const counts_top = 110
 const count_height = 35
-const key_top = 562
+const key_top = 552
 const key_height = 26
 const flaw_height = 18
 
@@ -50,12 +51,14 @@ fn counts(room: Survey) -> List<Html> {
 }
 
 fn key(room: Survey) -> Html {
-  (zone, outdoor, mixes, wet) = (key_row(0), key_row(1), key_row(2), key_row(3))
+  (zone, curves, outdoor, mixes, wet) = (key_row(0), key_row(1), key_row(2), key_row(3), key_row(4))
   box = [(-7.0, 6.0), (7.0, 4.0), (7.0, -7.0), (-7.0, -3.0)].map(((dx, dy)) => beside(zone, dx, dy))
   """
     <path d="M{left} {key_top - 32}H{right}" stroke="#d5dde4"/>
     {marks.zone_shape(box)}
     <text x="{label_x}" y="{zone}">Comfort zone</text>
+    <path d="M{left + 1} {curves + 1}q9-2 14-11" fill="none" stroke="{paper.curve_color}"/>
+    <text x="{label_x}" y="{curves}">Equal relative humidity</text>
     {marks.outdoor_mark(beside(outdoor))}
     <text x="{label_x}" y="{outdoor}">Outdoor air</text>
     {marks.mixing_line(beside(mixes, -7.0, 3.0), beside(mixes, 7.0, -3.0))}

@@ -38,11 +38,12 @@ pub fn draw(frame: Frame, room: Survey) -> Html {
     if hour.wall.is_wet { rings.push(condensation_ring(at)) }
   }
 
+  // The zone goes over the hours, or a year of them would bury its outline.
   """
-    <g id="zone">{zone_shape(room.zone.corners().map(corner => frame.place(corner)))}</g>
     <g id="outdoor">{outdoors}</g>
     {mixing_lines(frame, room.hours.filter(hour => hour.advice.remedy == :airing))}
     <g id="hours">{indoors}</g>
+    <g id="zone" pointer-events="none">{zone_shape(room.zone.corners().map(corner => frame.place(corner)))}</g>
     <g id="condensation">{rings}</g>
     """
 }
@@ -58,7 +59,7 @@ fn mixing_lines(frame: Frame, aired: [Hour]) -> Html {
 
 pub fn zone_shape(corners: [Pixel]) -> Html {
   color = look(:comfortable).color
-  "<path d='{path_through(corners)}z' fill='{color}' fill-opacity='0.14' stroke='{color}' stroke-width='1.6'/>"
+  "<path d='{path_through(corners)}z' fill='{color}' fill-opacity='0.14' stroke='#1d6b39' stroke-width='1.4'/>"
 }
 
 fn remedy_mark(at: Pixel, remedy: Remedy, tooltip: Str) -> Html {

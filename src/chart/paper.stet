@@ -4,10 +4,11 @@ import ../air { Degrees, Humidity }
 import ../saturation { Table }
 import ./frame { Frame, Pixel, bottom, left, right, top }
 
+pub const curve_color = "#7f9bb3"
 const curve_steps = 200
 
 // The room that a curve's label needs, in pixels.
-const label_width = 30.0
+const label_width = 24.0
 const label_height = 13.0
 
 pub fn draw(frame: Frame, saturation: Table) -> Html {
@@ -45,7 +46,7 @@ fn grid_path(frame: Frame) -> Text {
   (upright + level).join("")
 }
 
-// Each curve is labeled just before it leaves the plot, unless the previous label is in the way.
+// Each curve is labeled where it leaves the plot, unless the previous label is in the way.
 fn humidity_curves(frame: Frame, saturation: Table) -> Html {
   var lines = List<Html>(), labels = List<Html>(), previous: Pixel? = none
   for tens in reverse 1..=10 {
@@ -53,20 +54,23 @@ fn humidity_curves(frame: Frame, saturation: Table) -> Html {
     weight = if tens == 10 { 2.0 } else { 0.7 }
     lines.push("<path d='{path_through(pixels)}' stroke-width='{weight}'/>\n")
 
-    at = pixels.last_where(leaves_room_for_label) else continue
+    at = label_spot(pixels) else continue
     if previous is some(other) and labels_overlap(at, other) { continue }
-    labels.push("<text x='{at.x}' y='{at.y}' dx='-2' dy='-3'>{tens * 10}%</text>\n")
+    labels.push("<text x='{at.x}' y='{at.y}'>{tens * 10}%</text>\n")
     previous = at
   }
 
   """
-    <g clip-path="url(#plot)" fill="none" stroke="#7f9bb3">{lines}</g>
-    <g font-size="11" text-anchor="end" fill="#4d6b85">{labels}</g>
+    <g clip-path="url(#plot)" fill="none" stroke="{curve_color}">{lines}</g>
+    <g font-size="10" text-anchor="middle" fill="#4d6b85">{labels}</g>
     """
 }
 
-fn leaves_room_for_label(at: Pixel) -> Bool {
-  at.y >= F64(top) + label_height and at.x < F64(right)
+// Above the plot for a curve that leaves by the top, and inside it for one that reaches the axis.
+fn label_spot(pixels: [Pixel]) -> Pixel? {
+  exit = try pixels.last_where(at => at.y >= F64(top))
+  if exit.x < F64(right) { return Pixel { x: exit.x + 3.0, y: F64(top) - 6.0 } }
+  Pixel { x: exit.x - label_width / 2.0 - 3.0, y: exit.y - 3.0 }
 }
 
 fn labels_overlap(a: Pixel, b: Pixel) -> Bool {
