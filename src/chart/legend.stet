@@ -33,7 +33,7 @@ fn counts(room: Survey) -> List<Html> {
     ink = if tally.hours == 0 { "#8793a0" } else { "#1f2933" }
     bar = F64(shares[i]) / 100.0 * F64(right - label_x)
     rows.push("""
-      {marks.remedy_swatch(beside(y), tally.remedy)}
+      {marks.remedy_mark(beside(y), 1.5, tally.remedy, tally.remedy.label)}
       <text x="{label_x}" y="{y}" fill="{ink}">{tally.remedy.label}</text>
       <text x="{count_x}" y="{y}" fill="{ink}" text-anchor="end">{tally.hours.with_commas()}</text>
       <text x="{right}" y="{y}" fill="{ink}" text-anchor="end">{shares[i].text()}%</text>

@@ -29,13 +29,20 @@ pub table look(remedy: Remedy) -> Look {
   :cool_and_humidify => Look { color: "#7d8a1c", outline: diamond }
 }
 
+// With more hours than this, the marks shrink.
+const uncrowded_hours = 1000.0
+
 pub fn draw(frame: Frame, room: Survey) -> Html {
-  var outdoors = List<Html>(), indoors = List<Html>(), rings = List<Html>()
-  for hour in room.hours {
+  scale = (uncrowded_hours / F64(room.hours.size + 1)).pow(0.25).clamp(0.5, 1.0)
+  var outdoors = List<Html>(), indoors = List<Html>()
+
+  // Hours at risk go last, so that others don't hide them. Each ring is filled and has its mark on
+  // top, since hundreds of open rings would merge into a black blot.
+  for hour in room.hours.sorted_by(hour => hour.wall.is_wet) {
     at = frame.place(hour.reading.indoor.air)
-    outdoors.push(outdoor_mark(frame.place(hour.reading.outdoor.air)))
-    indoors.push(remedy_mark(at, hour.advice.remedy, "{hour}"))
-    if hour.wall.is_wet { rings.push(condensation_ring(at)) }
+    outdoors.push(outdoor_mark(frame.place(hour.reading.outdoor.air), scale))
+    if hour.wall.is_wet { indoors.push(condensation_ring(at, scale)) }
+    indoors.push(remedy_mark(at, scale, hour.advice.remedy, "{hour}"))
   }
 
   // The zone goes over the hours, or a year of them would bury its outline.
@@ -44,7 +51,6 @@ pub fn draw(frame: Frame, room: Survey) -> Html {
     {mixing_lines(frame, room.hours.filter(hour => hour.advice.remedy == :airing))}
     <g id="hours">{indoors}</g>
     <g id="zone" pointer-events="none">{zone_shape(room.zone.corners().map(corner => frame.place(corner)))}</g>
-    <g id="condensation">{rings}</g>
     """
 }
 
@@ -62,24 +68,21 @@ pub fn zone_shape(corners: [Pixel]) -> Html {
   "<path d='{path_through(corners)}z' fill='{color}' fill-opacity='0.14' stroke='#1d6b39' stroke-width='1.4'/>"
 }
 
-fn remedy_mark(at: Pixel, remedy: Remedy, tooltip: Str) -> Html {
+pub fn remedy_mark(at: Pixel, scale: F64, remedy: Remedy, tooltip: Str) -> Html {
   Look { color, outline } = look(remedy)
-  "<path d='M{at.text()}{outline}' fill='{color}' stroke='#fff' stroke-width='0.5'><title>{tooltip}</title></path>\n"
+  place = "translate({at}) scale({scale.to_fixed(2)})"
+  "<path transform='{place}' d='{outline}' fill='{color}' stroke='#fff' stroke-width='0.5'><title>{tooltip}</title></path>\n"
 }
 
-pub fn remedy_swatch(at: Pixel, remedy: Remedy) -> Html {
-  Look { color, outline } = look(remedy)
-  "<path transform='translate({at.text()}) scale(1.5)' d='{outline}' fill='{color}'/>"
-}
-
-pub fn outdoor_mark(at: Pixel) -> Html {
-  "<circle cx='{at.x}' cy='{at.y}' r='1.7' fill='#aab4be'/>\n"
+pub fn outdoor_mark(at: Pixel, scale: F64 = 1.0) -> Html {
+  "<circle cx='{at.x}' cy='{at.y}' r='{(1.7 * scale).to_fixed(1)}' fill='#aab4be'/>\n"
 }
 
 pub fn mixing_line(indoor: Pixel, outdoor: Pixel) -> Html {
   "<path d='{path_through([indoor, outdoor])}' stroke='{look(:airing).color}' stroke-width='0.8'/>\n"
 }
 
-pub fn condensation_ring(at: Pixel) -> Html {
-  "<circle cx='{at.x}' cy='{at.y}' r='7' fill='none' stroke='#111' stroke-width='1.2'/>\n"
+pub fn condensation_ring(at: Pixel, scale: F64 = 1.0) -> Html {
+  (radius, weight) = ((6.5 * scale).to_fixed(1), (1.2 * scale).to_fixed(1))
+  "<circle cx='{at.x}' cy='{at.y}' r='{radius}' fill='#fff' stroke='#111' stroke-width='{weight}'/>\n"
 }

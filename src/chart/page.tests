@@ -25,9 +25,9 @@ test "a ring is around the hour with a wet wall, and no other" {
   // The axes run from -20 to 30 °C and up to 14 g/kg, and the hour has 21 °C and 8.613 g/kg.
   expect group(svg, "hours")
     .lines()
-    .any(line => line.contains("M696 327m") and line.contains("03:00"))
-  expect group(svg, "condensation").contains(`cx="696" cy="327"`)
-  expect group(svg, "condensation").count("<circle") == 1
+    .any(line => line.contains("translate(696 327)") and line.contains("03:00"))
+  expect group(svg, "hours").contains(`cx="696" cy="327"`)
+  expect group(svg, "hours").count("<circle") == 1
 }
 
 test "a title can't add markup" {
