@@ -4,7 +4,11 @@ import ./air { Air, Temperature }
 // The air that's `part / whole` of the way from `from` to `to`.
 pub data Mix { from: Air, to: Air, part: Int, whole: Int } where 0 <= part <= whole, whole > 0
 
-pub fn Mix.unmixed(air: Air) -> Mix { Mix { from: air, to: air, part: 0, whole: 1 } }
+pub fn Mix.unmixed(air: Air) -> Mix {
+  claim result.from == air and result.to == air
+
+  Mix { from: air, to: air, part: 0, whole: 1 }
+}
 
 // For ranking and showing mixes. Whether one is in the zone is decided exactly.
 pub fn Mix.share(self) -> F64 { F64(@part) / F64(@whole) }
@@ -75,6 +79,7 @@ fn straddles(a: Int, b: Int) -> Bool { a != b and min(a, b) <= 0 <= max(a, b) }
 // How far along this segment it meets the edge. Parallel segments never meet, even if they overlap.
 pub fn Segment.crossing(self, edge: Segment) -> Mix? {
   claim if result is some(mix) { mix.from == @start and mix.to == @end and mix.lies_on(edge) }
+  claim if @start == @end { result is none }
 
   (before, after) = (edge.side(@start), edge.side(@end))
   if not straddles(before, after) or not straddles(@side(edge.start), @side(edge.end)) {

@@ -51,6 +51,28 @@ pub spec fn Advice.is_sound(self, zone: Zone, indoor: Air, outdoor: Air) -> Bool
     and uses_named_means
 }
 
+// A damp room on a muggy day is always dried. It's never aired, humidified or left alone.
+pub proof fn muggy_weather_calls_for_drying(advice: Advice, zone: Zone, indoor: Air, outdoor: Air) {
+  require advice.is_sound(zone, indoor, outdoor)
+  require every edge in zone.edges {
+    max(edge.start.water, edge.end.water) < min(indoor.water, outdoor.water)
+  }
+
+  claim advice.remedy is :dry | :heat_and_dry | :cool_and_dry
+
+  level = min(indoor.water, outdoor.water).units
+  if advice.outcome.to.water.units >= level { wet_mix_is_outside(zone, advice.outcome, level) }
+}
+
+proof fn wet_mix_is_outside(zone: Zone, mix: Mix, level: Int) {
+  require mix.from.water.units >= level, mix.to.water.units >= level
+  require every edge in zone.edges { max(edge.start.water, edge.end.water).units < level }
+  claim not zone.holds(mix)
+
+  prove mix.y() >= level * mix.whole
+  prove every edge in zone.edges { not mix.lies_on(edge) and not mix.lies_left_of(edge) }
+}
+
 table remedy_that(warms: Int, wets: Int) -> Remedy {
   0 | 0 => :comfortable
   0 | 1 => :humidify
@@ -65,7 +87,7 @@ table remedy_that(warms: Int, wets: Int) -> Remedy {
 
 // Tries heating, cooling, drying and humidifying, each alone.
 fn smallest_single_change(zone: Zone, indoor: Air) -> Mix? {
-  claim if result is some(mix) { mix.from == indoor and zone.holds(mix) }
+  claim if result is some(mix) { mix.from == indoor and mix.to != indoor and zone.holds(mix) }
 
   far_sides = [
     Air { ..indoor, temperature: zone.bounds.warmest },
@@ -81,6 +103,7 @@ fn smallest_single_change(zone: Zone, indoor: Air) -> Mix? {
 // corner calls for the same pair of changes, and the least effort is at one of them.
 fn nearest_corner(zone: Zone, indoor: Air) -> Mix {
   claim result.from == indoor and zone.holds(result)
+  claim if result.to == indoor { zone.holds(Mix.unmixed(indoor)) }
 
   moves = zone.edges.map(edge => Mix { from: indoor, to: edge.start, part: 1, whole: 1 })
   moves.min_by(mix => effort(zone, mix)) else panic("a zone has corners")

@@ -40,6 +40,8 @@ pub fn Table.coldest(self) -> Temperature { @rows[0].temperature }
 pub fn Table.warmest(self) -> Temperature { @rows[@rows.size - 1].temperature }
 
 pub fn Table.covers(self, temperature: Temperature) -> Bool {
+  claim result == (@rows[0].temperature <= temperature <= @rows[@rows.size - 1].temperature)
+
   @coldest() <= temperature <= @warmest()
 }
 

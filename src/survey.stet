@@ -21,6 +21,7 @@ pub type Survey {
 
 pub fn Survey.new(log: Readings, saturation: Table, zone: Zone, wall_factor: Factor) -> Survey {
   claim result.hours.map(hour => hour.reading) == log.valid and result.left_off == log.left_off
+  claim identical(result.zone, zone)
 
   hours = log.valid.map(reading => {
     (indoor, outdoor) = (reading.indoor.air, reading.outdoor.air)

@@ -85,6 +85,7 @@ pub fn Zone.contains(self, point: Air) -> Bool {
 // that runs along an edge enters at a corner, where it crosses the neighboring edge.
 pub fn Zone.entry(self, from: Air, to: Air) -> Mix? {
   claim if result is some(mix) { mix.from == from and mix.to == to and @holds(mix) }
+  claim if from == to { result is none }
 
   way = Segment { start: from, end: to }
   @edges.filter_map(edge => way.crossing(edge)).min_by(mix => mix.share())
