@@ -6,6 +6,9 @@
   dry". A pair is one remedy, with its own color and count.
 - **Which remedy is simplest?** Taken as airing, then one change, then a pair. If several single
   changes would do, it's the smallest, measured against the comfort zone's own width and height.
+- **Should a narrow range of mixes count as airing?** Taken as yes, since the spec says "some mix".
+  So a slightly dry room may be told to let in a few percent of winter air, which cools it and so
+  raises its relative humidity. More air than that would overshoot.
 - **How cold is a wall?** No input says. It's estimated from the indoor and outdoor temperatures.
 - **Is the zone's edge inside it?** Taken as yes, for a reading and for a mix.
 - **Does a bad outdoor reading spoil a good indoor one?** Taken as yes. Airing and the wall can't be
@@ -18,3 +21,19 @@
 4. An impossible reading is never drawn or counted, and no row vanishes without being listed.
 5. An hour is marked for condensation exactly when the wall is at or below the air's dew point.
 6. The chart never overwrites one of my input files.
+
+## Other rules
+- The first valid row in a clock hour stands for that hour. Later ones are listed and left off, not
+  averaged. A time with no offset counts as UTC, so the hour that repeats in autumn needs offsets.
+- A row is also left off if it's damaged, lacks a value, or has a temperature outside the table.
+- Blank rows are skipped. A cell can't hold a line break, and a line over 1 MiB counts as damaged.
+- Numbers are rounded to 0.01 °C, 0.01% and 0.001 g/kg before they're judged. Temperatures above
+  1,000 °C and water above 1,000,000 g/kg are refused.
+- The table is a straight line between rows. They may be in any order, but a temperature can't
+  repeat, and warmer air can't hold less.
+- The zone's edges are straight on the chart, so it takes more corners to follow a humidity curve.
+  A zone is refused if it touches itself, leaves the table or reaches above 100% humidity.
+- Condensation risk is counted apart from the remedies, so a comfortable hour can have it too.
+- Percentages are rounded so that they add up to 100.
+- The picture lists the first ten rows that were left off, and the printed report lists them all.
+- With no valid hour, the empty chart is still saved.
