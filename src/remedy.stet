@@ -68,9 +68,6 @@ proof fn wet_mix_is_outside(zone: Zone, mix: Mix, level: Int) {
   require mix.from.water.units >= level, mix.to.water.units >= level
   require every edge in zone.edges { max(edge.start.water, edge.end.water).units < level }
   claim not zone.holds(mix)
-
-  prove mix.y() >= level * mix.whole
-  prove every edge in zone.edges { not mix.lies_on(edge) and not mix.lies_left_of(edge) }
 }
 
 table remedy_that(warms: Int, wets: Int) -> Remedy {

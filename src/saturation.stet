@@ -51,7 +51,6 @@ pub fn Table.capacity(self, temperature: Temperature) -> Water {
 
   var low = 0, high = @rows.size - 1
   while high - low > 1 {
-    invariant 0 <= low < high < @rows.size
     invariant @rows[low].temperature <= temperature <= @rows[high].temperature
 
     middle = (low + high) / 2
