@@ -34,7 +34,9 @@ fn split_rows(file: [u8]) -> List<Row> {
   for text in file.split('\n') {
     line += 1
     var step = reader.add_line(concat([text, "\n"]))
-    if reader.is_mid_row() { step = reader.end() }
+
+    // `end` has nothing to add about a line that was too long, so it mustn't replace that verdict.
+    if reader.end() is :invalid(kind) { step = :invalid(kind) }
     match step {
       :row if reader.row.all(cell => cell.is_blank()) => {}
       :row => rows.push(Row { line, content: :cells(reader.row.map(cell => Text(cell.trim()))) })

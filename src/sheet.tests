@@ -26,6 +26,12 @@ test "a damaged line costs only itself" {
   expect found.map(text => text.cut(':').0) == ["line 2", "41.00", "line 4", "line 5", "43.00"]
 }
 
+test "a line over 1 MiB is listed, even if it leaves a quote open" {
+  opening = each("", "\"")
+  expect humidities("rh\n{opening}{"4".repeat(1 << 20)}\n41\n")
+    == ["line 2: a row is too long", "41.00"]
+}
+
 test "a quoted cell is cut short, and can't control the terminal" {
   [message] = humidities("rh\n\u{1b}[2J{"é".repeat(500)}") else panic("there's one row")
   expect message.size < 100 and not message.contains("\u{1b}")
