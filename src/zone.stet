@@ -2,6 +2,8 @@
 import ./air { Air, Temperature, Water }
 import ./geometry { Mix, Segment }
 
+part proofs/ring
+
 // The smallest rectangle around some points.
 pub data Bounds { coldest: Temperature, warmest: Temperature, driest: Water, wettest: Water }
 
@@ -9,9 +11,23 @@ pub spec fn Bounds.surrounds(self, point: Air) -> Bool {
   @coldest <= point.temperature <= @warmest and @driest <= point.water <= @wettest
 }
 
+pub spec fn Bounds.surrounds_mix(self, mix: Mix) -> Bool {
+  @coldest.units * mix.whole <= mix.x() <= @warmest.units * mix.whole
+    and @driest.units * mix.whole <= mix.y() <= @wettest.units * mix.whole
+}
+
+// Every point is within the bounds, and each of the four sides touches one.
+pub spec fn Bounds.fits(self, points: [Air]) -> Bool {
+  (every point in points { @surrounds(point) })
+    and (any point in points { point.temperature == @coldest })
+    and (any point in points { point.temperature == @warmest })
+    and (any point in points { point.water == @driest })
+    and (any point in points { point.water == @wettest })
+}
+
 pub fn Bounds.around(points: [Air]) -> Bounds {
   require points.size > 0
-  claim every point in points { result.surrounds(point) }
+  claim result.fits(points)
 
   Air { temperature, water } = points[0]
   var bounds = Bounds { coldest: temperature, warmest: temperature, driest: water, wettest: water }
@@ -26,6 +42,22 @@ pub fn Bounds.around(points: [Air]) -> Bounds {
 }
 
 pub type Zone { pub readonly edges: List<Segment>, pub readonly bounds: Bounds }
+  claim is_ring(@edges)
+  claim @bounds.fits(@edges.map(edge => edge.start))
+
+// Each edge leads to the start of the next, and the last one leads back to the first.
+pub spec fn is_ring(edges: [Segment]) -> Bool {
+  edges.size >= 3
+    and (every i in 1..edges.size { edges[i - 1].end == edges[i].start })
+    and edges[edges.size - 1].end == edges[0].start
+}
+
+// The outline in its own order, without a corner that's written twice running or that closes it.
+pub spec fn corners_of(outline: [Air]) -> [Air] {
+  corners = outline.deduped()
+  last = corners.size - 1
+  if last >= 0 and corners[0] == corners[last] { corners[..last] } else { corners }
+}
 
 pub type ZoneError = too_few_corners | crosses_itself
 
@@ -40,6 +72,13 @@ pub ZoneError is Shown {
 
 // The outline may run either way around, and may end by repeating its first corner.
 pub fn Zone.new(outline: [Air]) -> Zone {
+  claim if succeeds { result.corners() == corners_of(outline) }
+  claim if succeeds {
+    every corner in outline { result.holds(Mix.unmixed(corner)) }
+  }
+
+  claim (fails ZoneError.too_few_corners) == (corners_of(outline).size < 3)
+
   var corners = copy outline
   corners.dedup()
   if corners.first() == corners.last() { _ = corners.pop() }
@@ -72,6 +111,15 @@ pub fn Zone.corners(self) -> List<Air> { @edges.map(edge => edge.start) }
 pub spec fn Zone.holds(self, mix: Mix) -> Bool {
   (any edge in @edges { mix.lies_on(edge) })
     or @edges.count(edge => mix.lies_left_of(edge)) % 2 == 1
+}
+
+// Air that's colder, warmer, drier or wetter than every corner is never in the zone. That would be
+// false of an outline with a gap in it, since a ray from cold air could cross just one edge.
+pub proof fn zone_is_within_its_bounds(zone: Zone, mix: Mix) {
+  require zone.holds(mix)
+  claim zone.bounds.surrounds_mix(mix)
+
+  if not zone.bounds.surrounds_mix(mix) { beyond_the_bounds_is_outside(zone, mix) }
 }
 
 pub fn Zone.contains(self, point: Air) -> Bool {
