@@ -27,7 +27,7 @@ pub data Segment { start: Air, end: Air }
 spec fn is_between(value: Int, a: Int, b: Int) -> Bool { a <= value <= b or b <= value <= a }
 
 // Positive if the mix is to the left of the segment's line, and 0 if it's on that line.
-spec fn Mix.side_of(self, segment: Segment) -> Int {
+pub spec fn Mix.side_of(self, segment: Segment) -> Int {
   (a, b) = (segment.start, segment.end)
   (b.temperature.units - a.temperature.units) * (@y() - a.water.units * @whole)
     - (b.water.units - a.water.units) * (@x() - a.temperature.units * @whole)
@@ -76,10 +76,19 @@ pub fn Segment.passes_right_of(self, point: Air) -> Bool {
 // Whether two results of `side` have exactly one 0 between them.
 fn straddles(a: Int, b: Int) -> Bool { a != b and min(a, b) <= 0 <= max(a, b) }
 
+// Each reaches the other's line, and they aren't parallel.
+pub spec fn Segment.crosses(self, other: Segment) -> Bool {
+  (before, after) = (other.side(@start), other.side(@end))
+  before != after
+    and is_between(0, before, after)
+    and is_between(0, @side(other.start), @side(other.end))
+}
+
 // How far along this segment it meets the edge. Parallel segments never meet, even if they overlap.
 pub fn Segment.crossing(self, edge: Segment) -> Mix? {
   claim if result is some(mix) { mix.from == @start and mix.to == @end and mix.lies_on(edge) }
   claim if @start == @end { result is none }
+  claim (result is not none) == @crosses(edge)
 
   (before, after) = (edge.side(@start), edge.side(@end))
   if not straddles(before, after) or not straddles(@side(edge.start), @side(edge.end)) {

@@ -43,6 +43,7 @@ pub fn Bounds.around(points: [Air]) -> Bounds {
 
 pub type Zone { pub readonly edges: List<Segment>, pub readonly bounds: Bounds }
   claim is_ring(@edges)
+  claim is_simple(@edges)
   claim @bounds.fits(@edges.map(edge => edge.start))
 
 // Each edge leads to the start of the next, and the last one leads back to the first.
@@ -50,6 +51,30 @@ pub spec fn is_ring(edges: [Segment]) -> Bool {
   edges.size >= 3
     and (every i in 1..edges.size { edges[i - 1].end == edges[i].start })
     and edges[edges.size - 1].end == edges[0].start
+}
+
+spec fn after(edges: [Segment], i: Int) -> Int {
+  if i + 1 < edges.size { i + 1 } else { 0 }
+}
+
+// An edge has no corner on it but its own two, and crosses no edge but its two neighbors.
+pub spec fn is_simple(edges: [Segment]) -> Bool {
+  every i in 0..edges.size {
+    every j in 0..edges.size { keeps_clear(edges, i, j) }
+  }
+}
+
+spec fn keeps_clear(edges: [Segment], i: Int, j: Int) -> Bool {
+  require 0 <= i < edges.size, 0 <= j < edges.size
+
+  if j == i or j == after(edges, i) { return true }
+  not Mix.unmixed(edges[j].start).lies_on(edges[i])
+    and (i == after(edges, j) or not edges[i].crosses(edges[j]))
+}
+
+pub spec fn ring_through(corners: [Air]) -> [Segment] {
+  range_list(0, corners.size)
+    .map(i => Segment { start: corners[i], end: corners.get(i + 1) else corners[0] })
 }
 
 // The outline in its own order, without a corner that's written twice running or that closes it.
@@ -78,6 +103,7 @@ pub fn Zone.new(outline: [Air]) -> Zone {
   }
 
   claim (fails ZoneError.too_few_corners) == (corners_of(outline).size < 3)
+  claim if fails ZoneError.crosses_itself { not is_simple(ring_through(corners_of(outline))) }
 
   var corners = copy outline
   corners.dedup()
@@ -93,8 +119,18 @@ pub fn Zone.new(outline: [Air]) -> Zone {
 
 // An outline with no area doubles back over one of its corners, so this finds that too.
 fn crosses_itself(edges: [Segment]) -> Bool {
+  claim result == not is_simple(edges)
+
   for i, edge in edges {
+    invariant every done in 0..i {
+      every j in 0..edges.size { keeps_clear(edges, done, j) }
+    }
+
     for step in 2..edges.size {
+      invariant every j in 0..edges.size {
+        if i <= j < i + step or j + edges.size < i + step { keeps_clear(edges, i, j) }
+      }
+
       other = edges[(i + step) % edges.size]
       is_neighbor = step == edges.size - 1
       if edge.contains(other.start) { return true }

@@ -1,3 +1,4 @@
+import random
 import ./fixtures { notched_zone, point, usual_zone }
 
 test "the zone includes its edges and corners, and nothing past them" {
@@ -35,4 +36,33 @@ test "an outline that encloses no single area is refused" {
   expect Zone([a, point(23, 4), b]) fails :crosses_itself
   expect Zone([a, b, c, point(23, 4), d]) fails :crosses_itself
   expect Zone([a, b, c, a, b, c]) fails :crosses_itself
+}
+
+// Two edges on a 3 by 3 grid can only meet at a multiple of 1/840 of their length, since that has
+// every denominator up to 8. So an outline touches itself if a walk by such steps repeats a spot.
+fn walk_repeats_a_spot(corners: [(Int, Int)]) -> Bool {
+  var seen = Set<(Int, Int)>()
+  for i, (x, y) in corners {
+    (next_x, next_y) = corners[(i + 1) % corners.size]
+    for step in 0..840 {
+      spot = (x * 840 + (next_x - x) * step, y * 840 + (next_y - y) * step)
+      if seen.has(spot) { return true }
+      seen.add(spot)
+    }
+  }
+
+  false
+}
+
+test "an outline is refused exactly when a walk around it meets itself" (seed: u32) {
+  var rng = random.new(seed), grid = List.filled_by(9, i => (i % 3, i / 3))
+  for count in 3..=6 {
+    rng.shuffle(edit grid)
+    outline = grid[..count].map(((x, y)) => point(Temperature(x), Water(y)))
+    if walk_repeats_a_spot(grid[..count]) {
+      expect Zone(outline) fails :crosses_itself
+    } else {
+      expect Zone(outline).corners() == outline
+    }
+  }
 }

@@ -1,10 +1,6 @@
 // What follows from the outline being closed.
 part of zone
 
-spec fn after(edges: [Segment], i: Int) -> Int {
-  if i + 1 < edges.size { i + 1 } else { 0 }
-}
-
 spec fn is_wetter(corner: Air, mix: Mix) -> Bool { corner.water.units * mix.whole > mix.y() }
 
 spec fn changes_level(edge: Segment, mix: Mix) -> Bool {
