@@ -24,7 +24,7 @@ pub spec fn Mix.y(self) -> Int {
 
 pub data Segment { start: Air, end: Air }
 
-spec fn is_between(value: Int, a: Int, b: Int) -> Bool { a <= value <= b or b <= value <= a }
+pub spec fn is_between(value: Int, a: Int, b: Int) -> Bool { a <= value <= b or b <= value <= a }
 
 // Positive if the mix is to the left of the segment's line, and 0 if it's on that line.
 pub spec fn Mix.side_of(self, segment: Segment) -> Int {

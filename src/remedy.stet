@@ -22,6 +22,7 @@ pub data Advice { remedy: Remedy, outcome: Mix }
 
 pub fn advise(zone: Zone, indoor: Air, outdoor: Air) -> Advice {
   claim result.is_sound(zone, indoor, outdoor)
+  claim result.remedy.is_simplest(zone, indoor, outdoor)
 
   if zone.contains(indoor) {
     return Advice { remedy: :comfortable, outcome: Mix.unmixed(indoor) }
@@ -49,6 +50,11 @@ pub spec fn Advice.is_sound(self, zone: Zone, indoor: Air, outdoor: Air) -> Bool
     and @outcome.from == indoor
     and zone.holds(@outcome)
     and uses_named_means
+}
+
+// No machine is called for if outdoor air would do.
+pub spec fn Remedy.is_simplest(self, zone: Zone, indoor: Air, outdoor: Air) -> Bool {
+  self is :comfortable | :airing or not zone.holds_a_mix_of(indoor, outdoor)
 }
 
 // A damp room on a muggy day is always dried. It's never aired, humidified or left alone.

@@ -18,6 +18,9 @@ pub type Survey {
   claim every hour in @hours {
     hour.advice.is_sound(@zone, hour.reading.indoor.air, hour.reading.outdoor.air)
   }
+  claim every hour in @hours {
+    hour.advice.remedy.is_simplest(@zone, hour.reading.indoor.air, hour.reading.outdoor.air)
+  }
 
 pub fn Survey.new(log: Readings, saturation: Table, zone: Zone, wall_factor: Factor) -> Survey {
   claim result.hours.map(hour => hour.reading) == log.valid and result.left_off == log.left_off

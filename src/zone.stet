@@ -1,8 +1,8 @@
 // The comfort zone: a polygon on the chart, which needn't be convex. Its edge is part of it.
 import ./air { Air, Temperature, Water }
-import ./geometry { Mix, Segment }
+import ./geometry { Mix, Segment, is_between }
 
-part proofs/ring
+part proofs/entry, proofs/ring
 
 // The smallest rectangle around some points.
 pub data Bounds { coldest: Temperature, warmest: Temperature, driest: Water, wettest: Water }
@@ -165,12 +165,19 @@ pub fn Zone.contains(self, point: Air) -> Bool {
     or @edges.count(edge => edge.passes_right_of(point)) % 2 == 1
 }
 
+// Whether some mix of these two airs is in the zone.
+pub spec fn Zone.holds_a_mix_of(self, from: Air, to: Air) -> Bool {
+  any mix: Mix { mix.from == from and mix.to == to and @holds(mix) }
+}
+
 // The first comfortable mix on the way from air that's outside the zone, if there is one. A way
 // that runs along an edge enters at a corner, where it crosses the neighboring edge.
 pub fn Zone.entry(self, from: Air, to: Air) -> Mix? {
   claim if result is some(mix) { mix.from == from and mix.to == to and @holds(mix) }
   claim if from == to { result is none }
+  claim if result is none and not @holds(Mix.unmixed(from)) { not @holds_a_mix_of(from, to) }
 
   way = Segment { start: from, end: to }
+  proof entering_takes_a_crossing(self, way)
   @edges.filter_map(edge => way.crossing(edge)).min_by(mix => mix.share())
 }
