@@ -1,7 +1,9 @@
 // Chooses the simplest way to bring a room's air into the comfort zone.
 import ./air { Air }
-import ./geometry { Mix }
-import ./zone { Zone }
+import ./geometry { Mix, Segment, is_between }
+import ./zone { Bounds, Zone }
+
+part proofs/far_sides
 
 // `warms` and `wets` say which way a machine moves the air: up (1), down (-1) or not at all.
 pub table Remedy    | label: Str           | warms: Int | wets: Int {
@@ -52,9 +54,20 @@ pub spec fn Advice.is_sound(self, zone: Zone, indoor: Air, outdoor: Air) -> Bool
     and uses_named_means
 }
 
-// No machine is called for if outdoor air would do.
+// No machine is called for if outdoor air would do, and no pair of them if one would.
 pub spec fn Remedy.is_simplest(self, zone: Zone, indoor: Air, outdoor: Air) -> Bool {
-  self is :comfortable | :airing or not zone.holds_a_mix_of(indoor, outdoor)
+  (self is :comfortable | :airing or not zone.holds_a_mix_of(indoor, outdoor))
+    and (@warms == 0 or @wets == 0 or needs_two_changes(zone, indoor))
+}
+
+spec fn is_single_change(from: Air, to: Air) -> Bool {
+  to.temperature == from.temperature or to.water == from.water
+}
+
+spec fn needs_two_changes(zone: Zone, indoor: Air) -> Bool {
+  every target: Air {
+    if is_single_change(indoor, target) { not zone.holds_a_mix_of(indoor, target) }
+  }
 }
 
 // A damp room on a muggy day is always dried. It's never aired, humidified or left alone.
@@ -91,6 +104,9 @@ table remedy_that(warms: Int, wets: Int) -> Remedy {
 // Tries heating, cooling, drying and humidifying, each alone.
 fn smallest_single_change(zone: Zone, indoor: Air) -> Mix? {
   claim if result is some(mix) { mix.from == indoor and mix.to != indoor and zone.holds(mix) }
+  claim if result is none and not zone.holds(Mix.unmixed(indoor)) {
+    needs_two_changes(zone, indoor)
+  }
 
   far_sides = [
     Air { ..indoor, temperature: zone.bounds.warmest },
@@ -99,6 +115,7 @@ fn smallest_single_change(zone: Zone, indoor: Air) -> Mix? {
     Air { ..indoor, water: zone.bounds.wettest },
   ]
 
+  proof far_sides_are_far_enough(zone, indoor)
   far_sides.filter_map(to => zone.entry(indoor, to)).min_by(mix => effort(zone, mix))
 }
 

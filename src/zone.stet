@@ -170,12 +170,17 @@ pub spec fn Zone.holds_a_mix_of(self, from: Air, to: Air) -> Bool {
   any mix: Mix { mix.from == from and mix.to == to and @holds(mix) }
 }
 
+pub spec fn Zone.is_crossed(self, from: Air, to: Air) -> Bool {
+  any edge in @edges { Segment { start: from, end: to }.crosses(edge) }
+}
+
 // The first comfortable mix on the way from air that's outside the zone, if there is one. A way
 // that runs along an edge enters at a corner, where it crosses the neighboring edge.
 pub fn Zone.entry(self, from: Air, to: Air) -> Mix? {
   claim if result is some(mix) { mix.from == from and mix.to == to and @holds(mix) }
   claim if from == to { result is none }
   claim if result is none and not @holds(Mix.unmixed(from)) { not @holds_a_mix_of(from, to) }
+  claim (result is not none) == @is_crossed(from, to)
 
   way = Segment { start: from, end: to }
   proof entering_takes_a_crossing(self, way)

@@ -1,7 +1,7 @@
 // Why a way that starts outside the zone, and crosses no edge, never gets in.
 part of zone
 
-proof fn entering_takes_a_crossing(zone: Zone, way: Segment) {
+pub proof fn entering_takes_a_crossing(zone: Zone, way: Segment) {
   claim if zone.holds_a_mix_of(way.start, way.end) {
     zone.holds(Mix.unmixed(way.start)) or any edge in zone.edges { way.crosses(edge) }
   }
@@ -139,7 +139,7 @@ proof fn sign_of_mix(mixed: Int, a: Int, b: Int, part: Int, whole: Int) {
 }
 
 // A point on a segment's line is on the segment if either coordinate that varies is in range.
-proof fn one_coordinate_decides(segment: Segment, mix: Mix) {
+pub proof fn one_coordinate_decides(segment: Segment, mix: Mix) {
   spec a = segment.start
   spec b = segment.end
   claim if mix.side_of(segment) == 0 and a.temperature != b.temperature {

@@ -7,6 +7,16 @@ spec fn changes_level(edge: Segment, mix: Mix) -> Bool {
   is_wetter(edge.start, mix) != is_wetter(edge.end, mix)
 }
 
+pub proof fn edges_are_within_bounds(zone: Zone) {
+  claim every edge in zone.edges {
+    zone.bounds.surrounds(edge.start) and zone.bounds.surrounds(edge.end)
+  }
+
+  edges = zone.edges
+  prove every edge in edges { zone.bounds.surrounds(edge.start) }
+  prove every i, edge in edges { edge.end == edges[after(edges, i)].start }
+}
+
 // From the cold side a ray crosses every edge at its level, and those come in pairs. From any other
 // side it crosses none.
 proof fn beyond_the_bounds_is_outside(zone: Zone, mix: Mix) {
@@ -14,9 +24,7 @@ proof fn beyond_the_bounds_is_outside(zone: Zone, mix: Mix) {
   claim not zone.holds(mix)
 
   edges = zone.edges
-  prove every edge in edges { zone.bounds.surrounds(edge.start) }
-  prove every i, edge in edges { edge.end == edges[after(edges, i)].start }
-  prove every edge in edges { zone.bounds.surrounds(edge.end) }
+  edges_are_within_bounds(zone)
 
   is_colder = mix.x() < zone.bounds.coldest.units * mix.whole
   prove every edge in edges {
