@@ -1,15 +1,19 @@
-// The proofs show that advice works, but not that nothing simpler would. This model checks that by
-// brute force, on a grid so small that corners, edges and readings often coincide.
+// The proofs show that advice works and that no simpler kind would, but not that it's the smallest
+// of its kind. This model checks all three by brute force, on a grid so small that corners, edges
+// and readings often coincide.
 import math { pi }
 import random
 import ./air { Air, Temperature, Water }
-import ./remedy { Remedy, advise }
+import ./remedy { Advice, Remedy, advise }
 import ./zone { Zone }
 
 const last = 5
 
 // Lines between grid points meet at fractions whose denominators are at most this.
 const finest = 2 * last * last
+
+// Far less than the gap between any two of those fractions.
+const float_error = 1e-9
 
 type Step = Int where 0 <= it <= last
 data Spot { x: Step, y: Step }
@@ -30,34 +34,109 @@ fn is_inside(outline: [Spot], x: Int, y: Int, scale: Int) -> Bool {
   angle.abs() > pi
 }
 
-fn some_mix_is_inside(outline: [Spot], a: Spot, b: Spot) -> Bool {
+// How far along the way from a to b the first point inside is.
+fn least_share(outline: [Spot], a: Spot, b: Spot) -> F64? {
+  var shares = List<F64>()
   for whole in finest / 2..=finest {
     for part in 0..=whole {
       rest = whole - part
-      if is_inside(outline, a.x * rest + b.x * part, a.y * rest + b.y * part, whole) { return true }
+      if is_inside(outline, a.x * rest + b.x * part, a.y * rest + b.y * part, whole) {
+        shares.push(F64(part) / F64(whole))
+        break
+      }
     }
   }
 
-  false
+  shares.min()
 }
 
-fn simplest_remedies(outline: [Spot], indoor: Spot, outdoor: Spot) -> List<Remedy> {
-  if is_inside(outline, indoor.x, indoor.y, 1) { return [:comfortable] }
-  if some_mix_is_inside(outline, indoor, outdoor) { return [:airing] }
+// A remedy, with the numbers and units that its amount should show.
+data Answer { remedy: Remedy, amounts: List<(F64, Text)> }
 
-  var singles = List<Remedy>()
-  if some_mix_is_inside(outline, indoor, Spot { ..indoor, x: last }) { singles.push(:heat) }
-  if some_mix_is_inside(outline, indoor, Spot { ..indoor, x: 0 }) { singles.push(:cool) }
-  if some_mix_is_inside(outline, indoor, Spot { ..indoor, y: 0 }) { singles.push(:dry) }
-  if some_mix_is_inside(outline, indoor, Spot { ..indoor, y: last }) { singles.push(:humidify) }
-  if not singles.is_empty() { return singles }
+data Change { degrees: F64 = 0.0, grams: F64 = 0.0 }
 
-  match (indoor.x < outline[0].x, indoor.y < outline[0].y) {
-    (true, true) => [:heat_and_humidify]
-    (true, false) => [:heat_and_dry]
-    (false, true) => [:cool_and_humidify]
-    (false, false) => [:cool_and_dry]
+fn Change.answer(self) -> Answer {
+  var names = List<Text>(), amounts = List<(F64, Text)>()
+  if @degrees != 0.0 {
+    names.push(if @degrees > 0.0 { "heat" } else { "cool" })
+    amounts.push((@degrees, " °C"))
   }
+
+  if @grams != 0.0 {
+    names.push(if @grams > 0.0 { "humidify" } else { "dry" })
+    amounts.push((@grams, " g/kg"))
+  }
+
+  Answer { remedy: Remedy.from_name(names.join("_and_")) else panic("no such remedy"), amounts }
+}
+
+fn single_changes(outline: [Spot], from: Spot) -> List<Change> {
+  ends = [
+    Spot { ..from, x: 0 },
+    Spot { ..from, x: last },
+    Spot { ..from, y: 0 },
+    Spot { ..from, y: last },
+  ]
+  ends.filter_map(end => {
+    share = try least_share(outline, from, end)
+    Change { degrees: F64(end.x - from.x) * share, grams: F64(end.y - from.y) * share }
+  })
+}
+
+// The change to each point inside, by quarter steps, whether or not it's a corner.
+fn all_changes(outline: [Spot], from: Spot) -> List<Change> {
+  var changes = List<Change>()
+  for x in 0..=4 * last {
+    for y in 0..=4 * last {
+      if not is_inside(outline, x, y, 4) { continue }
+      changes.push(Change {
+        degrees: F64(x) / 4.0 - F64(from.x),
+        grams: F64(y) / 4.0 - F64(from.y),
+      })
+    }
+  }
+
+  changes
+}
+
+fn extent(steps: [Step]) -> F64 {
+  sorted = steps.sorted()
+  F64(sorted[sorted.size - 1] - sorted[0])
+}
+
+// There's more than one only if they tie.
+fn best_answers(outline: [Spot], indoor: Spot, outdoor: Spot) -> List<Answer> {
+  if is_inside(outline, indoor.x, indoor.y, 1) {
+    return [Answer { remedy: :comfortable, amounts: [] }]
+  }
+
+  if least_share(outline, indoor, outdoor) is some(share) {
+    return [Answer { remedy: :airing, amounts: [(share * 100.0, "% outdoor air")] }]
+  }
+
+  var changes = single_changes(outline, indoor)
+  if changes.is_empty() { changes = all_changes(outline, indoor) }
+
+  (width, height) = (extent(outline.map(spot => spot.x)), extent(outline.map(spot => spot.y)))
+  sized =
+    changes.map(change => (change.degrees.abs() / width + change.grams.abs() / height, change))
+  least = sized.map(((size, _)) => size).min() else panic("the corners are inside")
+  sized.filter(((size, _)) => size <= least + float_error).map(((_, change)) => change.answer())
+}
+
+// Whether the text is this number, to the places that it shows, and then this unit.
+fn shows(text: Str, number: F64, unit: Str) -> Bool {
+  shown = text.strip_suffix(unit)?.to_float() else return false
+  half_digit = if unit.starts_with("%") { 0.05 } else { 0.005 }
+  (shown - number).abs() <= half_digit + float_error
+}
+
+fn Answer.matches(self, advice: Advice) -> Bool {
+  amount = advice.amount() else return advice.remedy == @remedy and @amounts.is_empty()
+  parts = amount.split_text(" and ").list()
+  advice.remedy == @remedy
+    and parts.size == @amounts.size
+    and every i, part in parts { shows(part, @amounts[i].0, @amounts[i].1) }
 }
 
 // Keeps each corner that leaves the outline valid, since few random lists are polygons as they are.
@@ -79,7 +158,9 @@ fn random_spot(edit rng: random.Rng) -> Spot {
 }
 
 // Spots are drawn evenly from a seed. Generated ones repeat so often that they make few polygons.
-test "no simpler remedy is missed" (seed: u32) {
+test "the remedy is the simplest and smallest, and its amount is the least that would do" (
+  seed: u32,
+) {
   var rng = random.new(seed)
   outline = outline_from(List.filled_by(3 + rng.below(15), _ => random_spot(edit rng)))
   if outline.size < 3 { return }
@@ -88,6 +169,25 @@ test "no simpler remedy is missed" (seed: u32) {
   for _ in 0..10 {
     (indoor, outdoor) = (random_spot(edit rng), random_spot(edit rng))
     advice = advise(zone, indoor.air(), outdoor.air())
-    expect simplest_remedies(outline, indoor, outdoor).has(advice.remedy)
+    expect best_answers(outline, indoor, outdoor).any(answer => answer.matches(advice))
+  }
+}
+
+// Random outdoor air often settles an hour by airing. Here it never can.
+test "machines alone do the least from every spot around a wide, a tall and a notched zone" {
+  corners: List<(Step, Step)> = each(
+    [(0, 2), (4, 1), (5, 3)],
+    [(2, 0), (3, 5), (1, 4)],
+    [(1, 2), (3, 1), (4, 3), (2, 4)],
+    [(0, 1), (5, 1), (5, 4), (3, 2), (1, 4)],
+  )
+  outline = corners.map(((x, y)) => Spot { x, y })
+  zone = Zone(outline.map(corner => corner.air()))
+  for x in 0..=last {
+    for y in 0..=last {
+      spot = Spot { x, y }
+      advice = advise(zone, spot.air(), spot.air())
+      expect best_answers(outline, spot, spot).any(answer => answer.matches(advice))
+    }
   }
 }
