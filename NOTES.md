@@ -34,6 +34,7 @@
 - The zone's edges are straight on the chart, so it takes more corners to follow a humidity curve.
   A zone is refused if it touches itself, leaves the table or reaches above 100% humidity.
 - Condensation risk is counted apart from the remedies, so a comfortable hour can have it too.
+- A remedy's amount is shown to the nearest 0.01 °C, 0.01 g/kg or 0.1% of outdoor air, but never as 0.
 - Percentages are rounded so that they add up to 100.
 - The picture lists the first ten rows that were left off, and the printed report lists them all.
 - With no valid hour, the empty chart is still saved.

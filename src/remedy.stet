@@ -140,10 +140,11 @@ fn degrees_added(mix: Mix) -> F64 { F64(mix.to.temperature - mix.from.temperatur
 fn grams_added(mix: Mix) -> F64 { F64(mix.to.water - mix.from.water) * mix.share() }
 
 // The least that's needed to reach the zone, such as "+1.50 °C", or none for comfortable air.
+// It's never rounded to zero, which would say to do nothing.
 pub fn Advice.amount(self) -> Text? {
   if @remedy == :comfortable { return none }
   if @remedy == :airing {
-    return "{(@outcome.share() * 100.0).to_fixed(1)}% outdoor air"
+    return "{max(@outcome.share() * 100.0, 0.1).to_fixed(1)}% outdoor air"
   }
 
   var changes = List<Text>()
@@ -154,5 +155,5 @@ pub fn Advice.amount(self) -> Text? {
 
 fn signed(change: F64) -> Text {
   sign = if change < 0.0 { "-" } else { "+" }
-  "{sign}{change.abs().to_fixed(2)}"
+  "{sign}{max(change.abs(), 0.01).to_fixed(2)}"
 }

@@ -47,6 +47,14 @@ test "outdoor air that stops short of the zone, or passes it by, is no remedy" {
   expect advise(notched_zone(), point(23, 12), point(23, 7)).remedy == :dry
 }
 
+test "air that's barely outside the zone isn't given an amount of zero" {
+  expect without_airing(23, 10.501) == "Dry: -0.01 g/kg"
+  expect without_airing(23, 4.999) == "Humidify: +0.01 g/kg"
+  expect without_airing(30, 12.001) == "Cool and dry: -4.00 °C and -0.01 g/kg"
+  expect summary(usual_zone(), point(26.01, 8), point(-20, 0.5))
+    == "Let in outdoor air: 0.1% outdoor air"
+}
+
 test "a comfortable room isn't aired" {
   expect advise(usual_zone(), point(20, 4), point(23, 8)).remedy == :comfortable
 }
