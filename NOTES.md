@@ -26,7 +26,7 @@
 - The first valid row in a clock hour stands for that hour. Later ones are listed and left off, not
   averaged. A time with no offset counts as UTC, so the hour that repeats in autumn needs offsets.
 - A row is also left off if it's damaged, lacks a value, or has a temperature outside the table.
-- Blank rows are skipped. A cell can't hold a line break, and a line over 1 MiB counts as damaged.
+- Blank rows are skipped. A cell can't hold a line break, and any other line over 1 MiB is damaged.
 - Numbers are rounded to 0.01 °C, 0.01% and 0.001 g/kg before they're judged. Temperatures above
   1,000 °C and water above 1,000,000 g/kg are refused.
 - The table is a straight line between rows. They may be in any order, but a temperature can't

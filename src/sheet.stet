@@ -18,6 +18,8 @@ type Content = cells(List<Text>) | damaged(csv.ErrorKind)
 pub type Sheet { header_line: Int, names: List<Text>, pub readonly rows: List<Row> }
 
 pub fn Sheet.read(file: [u8], required: [Str]) -> Sheet {
+  claim if succeeds { result.rows.map(row => row.line) == lines_below_header(file) }
+
   var rows = split_rows(file)
   if rows.is_empty() { fail Flaw { line: 1, reason: "the file is empty" } }
 
@@ -28,24 +30,65 @@ pub fn Sheet.read(file: [u8], required: [Str]) -> Sheet {
   sheet
 }
 
-// Leaves out blank lines, and those with only commas, which spreadsheets write for blank rows.
-fn split_rows(file: [u8]) -> List<Row> {
-  var reader = csv.line_reader(','), rows = List<Row>(), line = 0
-  for text in file.split('\n') {
-    line += 1
-    var step = reader.add_line(concat([text, "\n"]))
+// The numbers of the lines that aren't blank, in order. The first of them is the header's.
+spec fn filled_lines(file: [u8]) -> [Int] { filled_among(file.split('\n').remaining()) }
 
-    // `end` has nothing to add about a line that was too long, so it mustn't replace that verdict.
-    if reader.end() is :invalid(kind) { step = :invalid(kind) }
-    match step {
-      :row if reader.row.all(cell => cell.is_blank()) => {}
-      :row => rows.push(Row { line, content: :cells(reader.row.map(cell => Text(cell.trim()))) })
-      :invalid(kind) => rows.push(Row { line, content: :damaged(kind) })
-      :need_input => {}
+pub spec fn lines_below_header(file: [u8]) -> [Int] {
+  claim result.strictly_sorted((a, b) => a < b)
+
+  lines = filled_lines(file)
+  lines[min(1, lines.size)..]
+}
+
+spec fn filled_among(lines: [List<u8>]) -> [Int] {
+  claim every number in result { 1 <= number <= lines.size }
+  claim result.strictly_sorted((a, b) => a < b)
+
+  last = lines.last() else return []
+  filled_among(lines[..lines.size - 1]) + if is_blank(last) { [] } else { [lines.size] }
+}
+
+fn split_rows(file: [u8]) -> List<Row> {
+  claim result.map(row => row.line) == filled_lines(file)
+
+  var reader = csv.line_reader(','), rows = List<Row>(), line = 0
+  spec lines = file.split('\n').remaining()
+  for text in file.split('\n') {
+    invariant 0 <= line <= lines.size and _rest.remaining() == lines[line..]
+    invariant rows.map(row => row.line) == filled_among(lines[..line])
+
+    line += 1
+    if not is_blank(text) {
+      rows.push(Row { line, content: read_cells(edit reader, text) })
     }
   }
 
   rows
+}
+
+// Spreadsheets write a blank row as commas, and may put quotes around the empty cells.
+fn is_blank(line: [u8]) -> Bool {
+  claim if result {
+    every byte in line { not byte.is_digit() and not byte.is_letter() }
+  }
+
+  // This settles nearly every line at its first byte.
+  if line.any(byte => byte.is_digit() or byte.is_letter()) { return false }
+
+  text = line.utf8() else return false
+  text.split(',').all(cell => cell.count("\"") is 0 | 2 and cell.replace("\"", "").is_blank())
+}
+
+fn read_cells(edit reader: csv.LineReader, line: [u8]) -> Content {
+  step = reader.add_line(concat([line, "\n"]))
+
+  // `end` has nothing to add about a line that was too long, so it mustn't replace that verdict.
+  if reader.end() is :invalid(kind) { return :damaged(kind) }
+  match step {
+    :row => :cells(reader.row.map(cell => Text(cell.trim())))
+    :invalid(kind) => :damaged(kind)
+    :need_input => panic("only a blank line has no row")
+  }
 }
 
 fn Row.cells(self) -> [Text] {

@@ -26,6 +26,16 @@ test "a damaged line costs only itself" {
   expect found.map(text => text.cut(':').0) == ["line 2", "41.00", "line 4", "line 5", "43.00"]
 }
 
+test "a line is skipped only if every cell is blank" {
+  blank = each("", "\r", " \t", ",,", "\"\",\" \"\r", "\u{a0},\u{feff}")
+  expect humidities("{blank}\nrh\n{blank}\nx\n{blank}") == [`line 4: rh "x" isn't a number`]
+}
+
+test "a line with no letter or digit is still listed, if it has anything in it" {
+  junk = each("-", ",;", "\"", "\"\"\"\"", "\",\"", "°", "\u{0}")
+  expect humidities("rh\n{junk}\n41").map(text => text.cut(':').0) == ["line 2", "41.00"]
+}
+
 test "a line over 1 MiB is listed, even if it leaves a quote open" {
   opening = each("", "\"")
   expect humidities("rh\n{opening}{"4".repeat(1 << 20)}\n41\n")
