@@ -3,10 +3,18 @@ import time
 import ./air { Air, Humidity }
 import ./saturation { Table }
 import ./setup { covered_temperature }
-import ./sheet { Flaw, Row, Sheet }
+import ./sheet { Flaw, Row, Sheet, lines_below_header }
 
 pub data Sample { air: Air, humidity: Humidity }
-pub data Reading { time: Text, indoor: Sample, outdoor: Sample }
+
+pub data Reading {
+  line: Int,
+  hour: Int,  // when its hour began, in seconds since 1970
+  time: Text,
+  indoor: Sample,
+  outdoor: Sample,
+}
+
 pub data Readings { valid: List<Reading>, left_off: List<Flaw> }
 
 pub Sample is Shown {
@@ -20,25 +28,79 @@ spec fn Sample.is_possible(self, saturation: Table) -> Bool {
   0 <= @humidity <= 100
     and saturation.covers(@air.temperature)
     and @air.water <= saturation.capacity(@air.temperature)
+    and @air == saturation.air_at(@air.temperature, @humidity)
 }
 
 spec fn Reading.is_possible(self, saturation: Table) -> Bool {
   @indoor.is_possible(saturation) and @outdoor.is_possible(saturation)
 }
 
+const columns: [Str] = ["time", "indoor_c", "indoor_rh", "outdoor_c", "outdoor_rh"]
+
+// Each of these lines is either an hour or listed, once, and no other line is.
+spec fn Readings.accounts_for(self, lines: [Int]) -> Bool {
+  is_permutation(@valid.map(reading => reading.line) + @left_off.map(flaw => flaw.line), lines)
+}
+
+spec fn has_each_hour_once(readings: [Reading]) -> Bool {
+  every i in 0..readings.size {
+    every j in 0..i { readings[j].hour != readings[i].hour }
+  }
+}
+
+// Every hour is what its row says, and a good row is only left off if another has its hour.
+spec fn are_read_from(readings: [Reading], log: Sheet, rows: [Row], saturation: Table) -> Bool {
+  (every reading in readings {
+    any row in rows { reading_in(log, row, saturation) == reading }
+  })
+    and every row in rows {
+      if reading_in(log, row, saturation) is some(good) {
+        any kept in readings { kept.hour == good.hour }
+      }
+    }
+}
+
+spec fn reading_in(log: Sheet, row: Row, saturation: Table) -> Reading? {
+  read_row(log, row, saturation) catch _ { return none }
+}
+
 // Fails only for a bad header.
 pub fn Readings.read(file: [u8], saturation: Table) -> Readings {
-  columns: [Str] = ["time", "indoor_c", "indoor_rh", "outdoor_c", "outdoor_rh"]
+  claim if succeeds { result.accounts_for(lines_below_header(file)) }
+  claim if succeeds {
+    every reading in result.valid { reading.is_possible(saturation) }
+  }
+
+  claim if succeeds { has_each_hour_once(result.valid) }
+  claim if Sheet.read(file, columns) returns log {
+    succeeds and are_read_from(result.valid, log, log.rows, saturation)
+  }
+
   sift(Sheet.read(file, columns), saturation)
 }
 
 fn sift(log: Sheet, saturation: Table) -> Readings {
   claim result.valid.size + result.left_off.size == log.rows.size
+  claim result.accounts_for(log.rows.map(row => row.line))
   claim every reading in result.valid { reading.is_possible(saturation) }
+  claim has_each_hour_once(result.valid)
+  claim are_read_from(result.valid, log, log.rows, saturation)
 
   var valid = List<Reading>(), left_off = List<Flaw>(), lines_by_hour = Map<Int, Int>()
-  for row in log.rows {
-    valid.push(read_row(log, row, saturation, edit lines_by_hour)) catch flaw {
+  for at, row in log.rows {
+    invariant is_permutation(
+      valid.map(reading => reading.line) + left_off.map(flaw => flaw.line),
+      log.rows[..at].map(done => done.line),
+    )
+    invariant every kept in valid { lines_by_hour.has(kept.hour) }
+    invariant every hour, _ in lines_by_hour {
+      any kept in valid { kept.hour == hour }
+    }
+
+    invariant has_each_hour_once(valid)
+    invariant are_read_from(valid, log, log.rows[..at], saturation)
+
+    valid.push(read_new_hour(log, row, saturation, edit lines_by_hour)) catch flaw {
       left_off.push(flaw)
     }
   }
@@ -47,17 +109,30 @@ fn sift(log: Sheet, saturation: Table) -> Readings {
 }
 
 // The first valid row in each hour stands for that hour, and is noted in `lines_by_hour`.
-fn read_row(log: Sheet, row: Row, saturation: Table, edit lines_by_hour: Map<Int, Int>) -> Reading {
-  claim if succeeds { result.is_possible(saturation) }
+fn read_new_hour(
+  log: Sheet,
+  row: Row,
+  saturation: Table,
+  edit lines_by_hour: Map<Int, Int>,
+) -> Reading {
+  reading = read_row(log, row, saturation)
+  if lines_by_hour.get(reading.hour) is some(line) {
+    fail log.cell(row, "time").flaw("repeats the hour of line {line}")
+  }
+
+  lines_by_hour[reading.hour] = row.line
+  reading
+}
+
+fn read_row(log: Sheet, row: Row, saturation: Table) -> Reading {
+  claim if succeeds { result.is_possible(saturation) and result.line == row.line }
+  claim if fails Flaw(flaw) { flaw.line == row.line }
 
   stamp = log.cell(row, "time")
   hour = start_of_hour(stamp.text) else fail stamp.flaw("isn't a time such as 2026-01-31 14:00")
   indoor = read_sample(log, row, "indoor", saturation)
   outdoor = read_sample(log, row, "outdoor", saturation)
-  if lines_by_hour.get(hour) is some(line) { fail stamp.flaw("repeats the hour of line {line}") }
-
-  lines_by_hour[hour] = row.line
-  Reading { time: stamp.text, indoor, outdoor }
+  Reading { line: row.line, hour, time: stamp.text, indoor, outdoor }
 }
 
 fn read_sample(log: Sheet, row: Row, place: Str, saturation: Table) -> Sample {

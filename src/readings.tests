@@ -7,6 +7,8 @@ fn flaws(rows: [Str]) -> List<Text> {
 test "a row becomes two points on the chart" {
   expect Readings.read(log_of(["2026-01-05 07:00,20,100,-20,0"]), sea_level()).valid == [
     Reading {
+      line: 2,
+      hour: 1_767_596_400,
       time: "2026-01-05 07:00",
       indoor: Sample { air: point(20, 14.76), humidity: 100 },
       outdoor: Sample { air: point(-20, 0), humidity: 0 },
@@ -52,4 +54,57 @@ test "hours follow the logger's clock" {
   expect start_of_hour("1969-12-31 23:30") == -3600
   expect start_of_hour("9999-12-31 23:00") is not none
   expect start_of_hour(each("", "2026-01-05", "2026-01-05 24:00", "2026-01-05 07:0é")) is none
+}
+
+// With only three hours, rows often compete for one.
+type ClockHour = Int where 0 <= it <= 2
+
+type Line =
+  | good(ClockHour)
+  | impossible(ClockHour)
+  | open_quote(ClockHour)
+  | short
+  | not_utf8
+  | empty
+  | commas
+
+// A row's minute is its line number, so that rows can be told apart without `Reading.line`.
+fn Line.bytes(self, number: Int) -> List<u8> {
+  minute = number.zero_pad(2)
+  match self {
+    :good(hour) => concat(["2026-01-05 0{hour}:{minute},21,40,5,80"])
+    :impossible(hour) => concat(["2026-01-05 0{hour}:{minute},21,40,5,101"])
+    :open_quote(hour) => concat(["2026-01-05 0{hour}:{minute},21,40,5,\"80"])
+    :short => concat(["21,40"])
+    :not_utf8 => [0xff]
+    :empty => []
+    :commas => concat([",,,,"])
+  }
+}
+
+type Lines = List<Line> where it.size <= 50
+
+test "each line is an hour, is listed or is blank, and the first good row has its hour" (
+  lines: Lines,
+  uses_crlf: Bool,
+) {
+  ending = if uses_crlf { "\r\n" } else { "\n" }
+  var file = concat([ending, "time,indoor_c,indoor_rh,outdoor_c,outdoor_rh"])
+  var taken = List<Int>(), kept = List<(Int, Text)>(), listed = List<Int>()
+  for i, line in lines {
+    number = i + 3
+    file += concat([ending, line.bytes(number)])
+    match line {
+      :empty | :commas => {}
+      :good(hour) if not taken.has(hour) => {
+        taken.push(hour)
+        kept.push((number, "2026-01-05 0{hour}:{number.zero_pad(2)}"))
+      }
+      else => listed.push(number)
+    }
+  }
+
+  log = Readings.read(file, sea_level())
+  expect log.valid.map(reading => (reading.line, reading.time)) == kept
+  expect log.left_off.map(flaw => flaw.line) == listed
 }
