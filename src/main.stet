@@ -35,6 +35,13 @@ fn read_input(file: cli.File) -> List<u8> {
 }
 
 fn read_survey(options: Options) -> Survey {
+  claim if succeeds { result.wall_factor == options.wall_factor }
+  claim if succeeds {
+    any Readings.read(_, _) returned log {
+      result.hours.map(hour => hour.reading) == log.valid and result.left_off == log.left_off
+    }
+  }
+
   table_file = read_input(options.saturation)
   saturation = setup.read_table(table_file) catch e { fail bad_input(options.saturation, "{e}") }
   zone_file = read_input(options.comfort)

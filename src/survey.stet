@@ -21,10 +21,16 @@ pub type Survey {
   claim every hour in @hours {
     hour.advice.remedy.is_simplest(@zone, hour.reading.indoor.air, hour.reading.outdoor.air)
   }
+  claim every hour in @hours {
+    hour.wall.follows_from(
+      hour.reading.indoor.air, hour.reading.outdoor.air.temperature, @wall_factor, @saturation,
+    )
+  }
 
 pub fn Survey.new(log: Readings, saturation: Table, zone: Zone, wall_factor: Factor) -> Survey {
   claim result.hours.map(hour => hour.reading) == log.valid and result.left_off == log.left_off
-  claim identical(result.zone, zone)
+  claim identical(result.zone, zone) and identical(result.saturation, saturation)
+  claim result.wall_factor == wall_factor
 
   hours = log.valid.map(reading => {
     (indoor, outdoor) = (reading.indoor.air, reading.outdoor.air)
