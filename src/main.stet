@@ -22,6 +22,17 @@ data Options {
 
 Options is cli.Cli { readings as "READINGS", out as "-o --out" }
 
+// The chart is only saved to a file that's been found to be none of the three inputs.
+claim never uses files except [files.read, io.save_or_print]
+
+claim before io.save_or_print(target, _) {
+  target is some(out) and any cli.read<Options>(_, _, _, _, _) returned options {
+    io.is_same_file(options.readings.path(), out) returned false
+      and io.is_same_file(options.saturation.path(), out) returned false
+      and io.is_same_file(options.comfort.path(), out) returned false
+  }
+}
+
 data Failure { exit_code: u8, message: Text }
 
 fn bad_input(file: cli.File, reason: Str) -> Failure {

@@ -25,3 +25,15 @@ expect_equal() {
 expect_equal "the report's total" 80560 "$(head -n 10 report | tr -d , | awk '{ n += $(NF - 1) } END { print n }')"
 expect_equal "rows listed" 80 "$(grep -c 'indoor_rh "104"' report)"
 expect_equal "hours drawn" 80560 "$(grep -c '<title>20' chart.svg)"
+
+# A link is another name for an input, and mustn't be a way to overwrite it.
+cp zone.csv zone.before
+ln -s zone.csv soft.svg
+ln zone.csv hard.svg
+for link in soft.svg hard.svg; do
+  code=0
+  "$PROGRAM" log.csv --saturation table.csv --comfort zone.csv -o $link 2> refusal || code=$?
+  expect_equal "the exit code for $link" 2 $code
+  grep -q 'zone.csv: the chart would overwrite this input' refusal
+  cmp zone.csv zone.before
+done
