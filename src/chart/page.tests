@@ -1,4 +1,5 @@
 import ../fixtures { mixed_day, survey_of }
+import ./svg_reader { Svg }
 
 // What's in the group with this id.
 fn group(svg: Str, id: Str) -> Text {
@@ -32,6 +33,47 @@ test "a ring is around the hour with a wet wall, and no other" {
 
 test "a title can't add markup" {
   expect draw(survey_of([]), "<b>&").contains("&lt;b&gt;&amp;")
+}
+
+const markup_samples: [Str] = [
+  "</text><script>x</script>", "<b", "a & b", "&lt;", "]]>", "<!--", "<![CDATA[", "' onload='x",
+  "\"/>",
+]
+
+// A log whose one row has this in the given column.
+fn chart_with_cell(cell: Str, column: Int, title: Str) -> Svg {
+  var cells: List<Text> = ["2026-01-05 00:00", "21", "40", "5", "80"]
+  cells[column] = "\"{cell.replace("\"", "\"\"")}\""
+  Svg.read(draw(survey_of([cells.join(",")]), title))
+}
+
+fn structure(svg: Svg) -> List<(Text, List<Text>)> {
+  svg.elements.map(element => (element.name, element.attributes.keys()))
+}
+
+test "markup in a bad cell or the title is shown as it was written, and adds nothing to the SVG" {
+  (text, column) = (each(markup_samples), each(0, 4))
+  svg = chart_with_cell(text, column, text)
+  expect structure(svg) == structure(chart_with_cell("x", column, "Den"))
+  expect svg.find("left-off", "text")[1].text.contains("\"{text}\" isn't a")
+  expect svg.find("", "text")[0].text == text
+}
+
+test "a character that XML forbids is replaced" {
+  text = each("a\u{0}b", "a\u{1b}b", "a\u{fffe}b", "a\u{ffff}b")
+  svg = chart_with_cell(text, 1, text)
+  expect svg.find("left-off", "text")[1].text == "line 2: indoor_c \"a\u{fffd}b\" isn't a number"
+  expect svg.find("", "text")[0].text == "a\u{fffd}b"
+}
+
+test "a long cell isn't cut in the middle of an entity or a character" {
+  svg = chart_with_cell("{"&".repeat(39)}é<", 1, "Den")
+  expect svg.find("left-off", "text")[1].text
+    == "line 2: indoor_c \"{"&".repeat(39)}…\" isn't a number"
+}
+
+test "the SVG is well formed, whatever a row and the title hold" (row: Text, title: Text) {
+  expect Svg.read(draw(survey_of([row, "{row},21,40,5,80"]), title)).elements[0].name == "svg"
 }
 
 fn texts(svg: Str) -> List<Text> {
