@@ -1,0 +1,226 @@
+// These tests read the finished chart as a person would: values from the axes' labels, and remedies
+// from the legend. They take no color or position from the code that draws it.
+import colors
+import ../air { Air, Humidity }
+import ../fixtures { log_of, notched_zone, point, sea_level, survey_of }
+import ../readings { Readings }
+import ../survey { Survey }
+import ../zone { Zone }
+import ./page
+import ./svg_reader { Element, Svg }
+
+data Case { label: Str, readings: Str, is_wet: Bool = false }
+
+const cases = [
+  Case { label: "Comfortable", readings: "21,55,-15,80", is_wet: true },
+  Case { label: "Let in outdoor air", readings: "28,40,15,60" },
+  Case { label: "Heat", readings: "17,50,2,80" },
+  Case { label: "Cool", readings: "29,35,33,40" },
+  Case { label: "Dry", readings: "23,80,25,90" },
+  Case { label: "Humidify", readings: "23,15,0,50" },
+  Case { label: "Heat and dry", readings: "19,95,10,90", is_wet: true },
+  Case { label: "Heat and humidify", readings: "17,20,-5,80" },
+  Case { label: "Cool and dry", readings: "30,60,32,70" },
+  Case { label: "Cool and humidify", readings: "30,10,35,5" },
+]
+
+// The nth case lasts for n hours of day n, so that no two counts are the same.
+fn room_with_every_case() -> Survey {
+  var rows = List<Text>()
+  for i, case in cases {
+    for hour in 0..=i {
+      rows.push("2026-01-{(i + 1).zero_pad(2)} 0{hour}:00,{case.readings}")
+    }
+  }
+
+  survey_of([rows.join("\n")])
+}
+
+fn picture_of(room: Survey) -> Svg { Svg.read(page.draw(room, "Den")) }
+
+data Spot { x: F64, y: F64 }
+
+fn Spot.read(pair: Str) -> Spot {
+  [x, y] = pair.split(' ').filter_map(number => number.to_float()) else panic("not two numbers")
+  Spot { x, y }
+}
+
+fn center(mark: Element) -> Spot {
+  if mark.name == "circle" { return Spot { x: mark.number("cx"), y: mark.number("cy") } }
+  Spot.read(mark.get("transform").trim_prefix("translate(").cut(')').0)
+}
+
+fn spots_along(path: Element) -> List<Spot> {
+  path.get("d").trim_prefix("M").trim_suffix("z").split('L').map(pair => Spot.read(pair))
+}
+
+data Tick { value: F64, pixel: F64 }
+data Axes { degrees: List<Tick>, grams: List<Tick> }
+
+// The numbers under the plot are degrees, and the others around it are grams.
+fn Axes.read(svg: Svg) -> Axes {
+  labels = svg.find("", "text").filter(label => label.text.to_float() is not none)
+  lowest = labels.map(label => label.number("y")).max()
+  var axes = Axes { degrees: [], grams: [] }
+  for label in labels {
+    value = label.text.to_float() else panic("it's a number")
+    if label.number("y") == lowest {
+      axes.degrees.push(Tick { value, pixel: label.number("x") })
+    } else {
+      axes.grams.push(Tick { value, pixel: label.number("y") })
+    }
+  }
+
+  axes
+}
+
+fn value_at(ticks: [Tick], pixel: F64) -> F64 {
+  (first, last) = (ticks[0], ticks[ticks.size - 1])
+  first.value + (last.value - first.value) * (pixel - first.pixel) / (last.pixel - first.pixel)
+}
+
+// Marks and labels are each rounded to a tenth of a pixel, so together they can be out by a tenth.
+fn reads_as(ticks: [Tick], pixel: F64, value: F64) -> Bool {
+  (a, b) = (value_at(ticks, pixel - 0.1), value_at(ticks, pixel + 0.1))
+  min(a, b) <= value <= max(a, b)
+}
+
+fn Axes.show(self, spots: [Spot], points: [Air]) -> Bool {
+  spots.size == points.size and every i, spot in spots {
+    reads_as(@degrees, spot.x, F64(points[i].temperature))
+      and reads_as(@grams, spot.y, F64(points[i].water))
+  }
+}
+
+data LegendRow { swatch: Element, count: Text, percent: Text, track: Element, bar: Element }
+
+// What's level with this label, and the bar just under it.
+fn legend_row(svg: Svg, label: Str) -> LegendRow {
+  texts = svg.find("counts", "text")
+  [named] = texts.filter(text => text.text == label) else panic("not one such label")
+  y = named.number("y")
+  [_, count, percent] = texts.filter(text => text.number("y") == y) else panic("not three cells")
+  swatches = svg.find("counts", "path").filter(mark => y - 10.0 < center(mark).y < y)
+  [swatch] = swatches else panic("not one swatch")
+  boxes = svg.find("counts", "rect").filter(box => y < box.number("y") < y + 10.0)
+  [track, bar] = boxes else panic("not one bar")
+  LegendRow { swatch, count: count.text, percent: percent.text, track, bar }
+}
+
+test "each of the ten classes is drawn like its swatch, as many times as the legend says" {
+  svg = picture_of(room_with_every_case())
+  hours = svg.find("hours", "path")
+  expect hours.size == 55
+  for i, case in cases {
+    row = legend_row(svg, case.label)
+    alike = hours.filter(mark => mark.get("fill") == row.swatch.get("fill"))
+    expect alike.size == i + 1 and row.count == "{i + 1}"
+    for mark in alike {
+      expect mark.get("d") == row.swatch.get("d")
+      expect mark.text.starts_with("2026-01-{(i + 1).zero_pad(2)} ")
+      expect [":", "."].any(stop => mark.text.contains("outdoors. {case.label}{stop}"))
+    }
+  }
+}
+
+test "a legend's bar has its swatch's color, and is as long as its share of the hours" {
+  svg = picture_of(room_with_every_case())
+  for i, case in cases {
+    row = legend_row(svg, case.label)
+    percent = row.percent.trim_suffix("%").to_float() else panic("not a percentage")
+    expect (percent - F64(i + 1) / 55.0 * 100.0).abs() < 0.1
+    expect (row.bar.number("width") - row.track.number("width") * percent / 100.0).abs() < 0.1
+    expect row.bar.get("fill") == row.swatch.get("fill")
+  }
+}
+
+// In Oklab, where about 0.02 is the least that people can see.
+fn color_distance(first: Str, second: Str) -> F64 {
+  [a, b] =
+    [first, second].filter_map(color => colors.parse(color)?.to_oklab()) else panic("not a color")
+  ((a.0 - b.0).powi(2) + (a.1 - b.1).powi(2) + (a.2 - b.2).powi(2)).sqrt()
+}
+
+test "the ten colors are plainly different from each other, the outdoor air and the page" {
+  svg = picture_of(room_with_every_case())
+  shapes = cases.map(case => legend_row(svg, case.label).swatch)
+    + [svg.find("outdoor", "circle")[0], svg.find("", "rect")[0]]
+  for i, shape in shapes {
+    for other in shapes[..i] {
+      expect color_distance(shape.get("fill"), other.get("fill")) > 0.06
+    }
+  }
+}
+
+test "every hour is where its readings are on the axes, indoors and outdoors" {
+  room = room_with_every_case()
+  svg = picture_of(room)
+  axes = Axes.read(svg)
+  (marks, dots) = (svg.find("hours", "path"), svg.find("outdoor", "circle"))
+  expect dots.size == 55
+  for hour in room.hours {
+    reading = hour.reading
+    own = marks.filter(mark => mark.text.starts_with(reading.time))
+    expect axes.show(own.map(center), [reading.indoor.air])
+    expect dots.count(dot => axes.show([center(dot)], [reading.outdoor.air]))
+      == room.hours.count(other => other.reading.outdoor == reading.outdoor)
+  }
+
+  for ticks in [axes.degrees, axes.grams] {
+    expect ticks.all(tick => reads_as(ticks, tick.pixel, tick.value))
+  }
+}
+
+test "only an aired hour has a line, which runs to its own outdoor air" {
+  svg = picture_of(room_with_every_case())
+  ends = [sea_level().air_at(28, 40), sea_level().air_at(15, 60)]
+  lines = svg.find("mixes", "path")
+  expect lines.size == 2 and lines.all(line => Axes.read(svg).show(spots_along(line), ends))
+}
+
+test "just the wet hours have rings, which are under their marks and counted in the key" {
+  svg = picture_of(room_with_every_case())
+  drawn = svg.elements.filter(element => element.group == "hours" and element.name != "title")
+  for at, mark in drawn {
+    if mark.name == "circle" { continue }
+    day = mark.text[8..10].to_int() else panic("a tooltip starts with a date")
+    has_ring = at > 0 and drawn[at - 1].name == "circle" and center(drawn[at - 1]) == center(mark)
+    expect has_ring == cases[day - 1].is_wet
+  }
+
+  expect svg.find("hours", "circle").size == 8
+  expect svg.find("key", "text").any(line => line.text == "Condensation risk: 8 hours")
+}
+
+test "the zone that's drawn is the one that was judged, closed and within the axes" {
+  corners = each(notched_zone().corners(), [point(-5, 0.5), point(18.25, 11.125), point(38, 3)])
+  log = Readings.read(log_of(["2026-01-05 00:00,23,45,23,45"]), sea_level())
+  svg = picture_of(Survey(log, sea_level(), Zone(corners), 0.7))
+  axes = Axes.read(svg)
+
+  [outline] = svg.find("zone", "path") else panic("not one outline")
+  expect axes.show(spots_along(outline), corners) and outline.get("d").ends_with("z")
+  for corner in corners {
+    expect is_within(axes.degrees, F64(corner.temperature))
+      and is_within(axes.grams, F64(corner.water))
+  }
+}
+
+fn is_within(ticks: [Tick], value: F64) -> Bool {
+  ticks[0].value <= value <= ticks[ticks.size - 1].value
+}
+
+test "ten curves are drawn, each through the air that has its humidity" {
+  svg = picture_of(room_with_every_case())
+  axes = Axes.read(svg)
+  curves = svg.find("", "path").filter(path => path.get("d").contains("L")).map(spots_along)
+  expect curves.size == 10
+  for tens in 1..=10 {
+    points = [
+      sea_level().air_at(10, Humidity(tens * 10)),
+      sea_level().air_at(25, Humidity(tens * 10)),
+    ]
+    expect curves.count(curve => points.all(air => curve.any(spot => axes.show([spot], [air]))))
+      == 1
+  }
+}
