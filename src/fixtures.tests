@@ -57,3 +57,31 @@ pub const mixed_day: [Str] = [
   "2026-01-05 03:00,21,55,-15,80",
   "2026-01-05 04:00,18.5,45,2,80",
 ]
+
+// An hour of each class, with the label and the wall that it should get.
+pub data Case { label: Str, readings: Str, is_wet: Bool = false }
+
+pub const cases = [
+  Case { label: "Comfortable", readings: "21,55,-15,80", is_wet: true },
+  Case { label: "Let in outdoor air", readings: "28,40,15,60" },
+  Case { label: "Heat", readings: "17,50,2,80" },
+  Case { label: "Cool", readings: "29,35,33,40" },
+  Case { label: "Dry", readings: "23,80,25,90" },
+  Case { label: "Humidify", readings: "23,15,0,50" },
+  Case { label: "Heat and dry", readings: "19,95,10,90", is_wet: true },
+  Case { label: "Heat and humidify", readings: "17,20,-5,80" },
+  Case { label: "Cool and dry", readings: "30,60,32,70" },
+  Case { label: "Cool and humidify", readings: "30,10,35,5" },
+]
+
+// The nth case lasts for n hours of day n, so that no two counts are the same.
+pub fn room_with_every_case() -> Survey {
+  var rows = List<Text>()
+  for i, case in cases {
+    for hour in 0..=i {
+      rows.push("2026-01-{(i + 1).zero_pad(2)} 0{hour}:00,{case.readings}")
+    }
+  }
+
+  survey_of([rows.join("\n")])
+}

@@ -16,6 +16,11 @@ test "a zone's corners are given by humidity or by water content, but not both" 
   expect read_zone("temp_c,rh,g_per_kg\n", sea_level()) fails Flaw { line: 1, .. }
 }
 
+test "a zone has the corners that its file lists, in that order" {
+  expect read_zone("g_per_kg,temp_c\n4,26\n9.5,25\n6,23\n10,20.25\n4,20\n", sea_level()).corners()
+    == [point(26, 4), point(25, 9.5), point(23, 6), point(20.25, 10), point(20, 4)]
+}
+
 test "a zone has to be within the table" {
   expect read_zone("temp_c,rh\n20,30\n41,30\n20,60\n", sea_level()) fails Flaw { line: 3, .. }
 }

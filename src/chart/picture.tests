@@ -2,39 +2,14 @@
 // from the legend. They take no color or position from the code that draws it.
 import colors
 import ../air { Air, Humidity }
-import ../fixtures { log_of, notched_zone, point, sea_level, survey_of }
+import ../fixtures {
+  cases, log_of, notched_zone, point, room_with_every_case, sea_level, survey_of, usual_zone,
+}
 import ../readings { Readings }
 import ../survey { Survey }
 import ../zone { Zone }
 import ./page
 import ./svg_reader { Element, Svg }
-
-data Case { label: Str, readings: Str, is_wet: Bool = false }
-
-const cases = [
-  Case { label: "Comfortable", readings: "21,55,-15,80", is_wet: true },
-  Case { label: "Let in outdoor air", readings: "28,40,15,60" },
-  Case { label: "Heat", readings: "17,50,2,80" },
-  Case { label: "Cool", readings: "29,35,33,40" },
-  Case { label: "Dry", readings: "23,80,25,90" },
-  Case { label: "Humidify", readings: "23,15,0,50" },
-  Case { label: "Heat and dry", readings: "19,95,10,90", is_wet: true },
-  Case { label: "Heat and humidify", readings: "17,20,-5,80" },
-  Case { label: "Cool and dry", readings: "30,60,32,70" },
-  Case { label: "Cool and humidify", readings: "30,10,35,5" },
-]
-
-// The nth case lasts for n hours of day n, so that no two counts are the same.
-fn room_with_every_case() -> Survey {
-  var rows = List<Text>()
-  for i, case in cases {
-    for hour in 0..=i {
-      rows.push("2026-01-{(i + 1).zero_pad(2)} 0{hour}:00,{case.readings}")
-    }
-  }
-
-  survey_of([rows.join("\n")])
-}
 
 fn picture_of(room: Survey) -> Svg { Svg.read(page.draw(room, "Den")) }
 
@@ -210,17 +185,38 @@ fn is_within(ticks: [Tick], value: F64) -> Bool {
   ticks[0].value <= value <= ticks[ticks.size - 1].value
 }
 
-test "ten curves are drawn, each through the air that has its humidity" {
+test "the axes reach the room's air and the outdoor air, whichever is further out" {
+  svg = picture_of(survey_of(["2026-01-05 00:00,{each("37,70,-12,50", "-12,50,37,70")}"]))
+  axes = Axes.read(svg)
+  expect is_within(axes.degrees, -12.0) and is_within(axes.degrees, 37.0)
+  expect is_within(axes.grams, F64(sea_level().air_at(37, 70).water))
+}
+
+test "the key gives the wall factor that was used" {
+  log = Readings { valid: [], left_off: [] }
+  svg = picture_of(Survey(log, sea_level(), usual_zone(), 0.55))
+  expect svg.find("key", "text").any(line => line.text.contains("(factor 0.55)"))
+}
+
+fn distance_to(curve: [Spot], label: Element) -> F64 {
+  (x, y) = (label.number("x"), label.number("y"))
+  squares = curve.map(spot => (spot.x - x).powi(2) + (spot.y - y).powi(2))
+  (squares.min() else panic("a curve has points")).sqrt()
+}
+
+test "the curve nearest each humidity's label runs through air that has that humidity" {
   svg = picture_of(room_with_every_case())
   axes = Axes.read(svg)
   curves = svg.find("", "path").filter(path => path.get("d").contains("L")).map(spots_along)
   expect curves.size == 10
-  for tens in 1..=10 {
-    points = [
-      sea_level().air_at(10, Humidity(tens * 10)),
-      sea_level().air_at(25, Humidity(tens * 10)),
-    ]
-    expect curves.count(curve => points.all(air => curve.any(spot => axes.show([spot], [air]))))
-      == 1
+  for percent in 10..=100 by 10 {
+    [label] = svg.find("", "text").filter(text => text.text == "{percent}%") else panic("no label")
+    nearest = curves.min_by(curve => distance_to(curve, label)) else panic("there are ten")
+    for air in [
+      sea_level().air_at(10, Humidity(percent)),
+      sea_level().air_at(25, Humidity(percent)),
+    ] {
+      expect nearest.any(spot => axes.show([spot], [air]))
+    }
   }
 }
