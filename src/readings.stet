@@ -97,7 +97,6 @@ fn sift(log: Sheet, saturation: Table) -> Readings {
       any kept in valid { kept.hour == hour }
     }
 
-    invariant has_each_hour_once(valid)
     invariant are_read_from(valid, log, log.rows[..at], saturation)
 
     valid.push(read_new_hour(log, row, saturation, edit lines_by_hour)) catch flaw {

@@ -55,6 +55,8 @@ fn split_rows(file: [u8]) -> List<Row> {
   spec lines = file.split('\n').remaining()
   for text in file.split('\n') {
     invariant 0 <= line <= lines.size and _rest.remaining() == lines[line..]
+
+    // The rows so far are those of the lines so far.
     invariant rows.map(row => row.line) == filled_among(lines[..line])
 
     line += 1

@@ -26,6 +26,8 @@ proof fn stretches_never_fall(saturation: Table, i: Int, j: Int, a: Air, b: Air)
   claim a.water <= b.water
 
   if i == j { line_never_falls(rows[i - 1], rows[i], a, b) }
+
+  // On different stretches, a is no wetter than the next row, and b is no drier than the previous.
   if i < j { rows_rise(saturation, i, j - 1) }
   if j < i { rows_rise(saturation, j, i - 1) }
   line_stays_between(rows[i - 1], rows[i], a)

@@ -30,8 +30,6 @@ proof fn way_stays_outside(zone: Zone, way: Segment, mix: Mix) {
     corner_is_off_the_way(zone, way, i)
   }
 
-  prove every i, edge in edges { edge.end == edges[after(edges, i)].start }
-  prove every edge in edges { not is_on(edge.end, way) }
   prove every edge in edges {
     not mix.lies_on(edge) and rays_differ_by_strip(edge, way, mix)
   } by {
@@ -83,7 +81,6 @@ proof fn edge_beside_the_way(edge: Segment, way: Segment, mix: Mix) {
   start = Vertex { height: edge.start.water.units - base, side: way.side(edge.start) }
   end = Vertex { height: edge.end.water.units - base, side: way.side(edge.end) }
   rise = way.end.water.units - base
-  prove edge.side(way.end) == edge.side(way.start) + start.side - end.side
   prove mix.side_of(edge) == edge.side(way.start) * mix.whole + (start.side - end.side) * mix.part
   prove mix.y() == base * mix.whole + rise * mix.part
   strip_signs(start, end, edge.side(way.start), rise, mix.part, mix.whole)
@@ -114,12 +111,8 @@ proof fn strip_signs(a: Vertex, b: Vertex, first: Int, rise: Int, part: Int, who
   claim (ray_crosses(a.height, b.height, first) != ray_crosses(a_above, b_above, mixed))
     == (ray_crosses(a.height, a_above, a.side) != ray_crosses(b.height, b_above, b.side))
 
-  signs_balance(a.side, b.height, first, rise, b.side, a.height)
   signs_balance(a.side, b_above, mixed, rise, b.side, a_above)
   sign_of_mix(mixed, first, last, part, whole)
-  sign_of_mix(a_above, a.height, a.height - rise, part, whole)
-  sign_of_mix(b_above, b.height, b.height - rise, part, whole)
-  prove (a.height == b.height) == (a_above == b_above)
 }
 
 spec fn product_sign(a: Int, b: Int) -> Int {
@@ -160,7 +153,6 @@ proof fn touching_runs_along(edge: Segment, way: Segment, mix: Mix) {
 
   ends_straddle(edge, way, mix)
   ends_straddle(way, edge, mix)
-  prove edge.side(way.end) - edge.side(way.start) == way.side(edge.start) - way.side(edge.end)
 }
 
 proof fn ends_straddle(segment: Segment, line: Segment, mix: Mix) {
@@ -170,12 +162,9 @@ proof fn ends_straddle(segment: Segment, line: Segment, mix: Mix) {
   (a, b) = (segment.start, segment.end)
   if a == b {
     prove mix.x() == a.temperature.units * mix.whole and mix.y() == a.water.units * mix.whole
-    prove mix.side_of(line) == line.side(a) * mix.whole
     return
   }
 
-  prove a.temperature.units * mix.whole != b.temperature.units * mix.whole
-    or a.water.units * mix.whole != b.water.units * mix.whole
   signs_balance(
     line.side(a),
     b.temperature.units * mix.whole - mix.x(),
@@ -201,7 +190,6 @@ proof fn mix_is_off_the_edge(edge: Segment, way: Segment, mix: Mix) {
   claim not mix.lies_on(edge)
 
   if mix.lies_on(edge) {
-    prove mix.lies_on(way)
     touching_runs_along(edge, way, mix)
     one_coordinate_decides(edge, Mix.unmixed(way.start))
     one_coordinate_decides(way, Mix.unmixed(edge.start))

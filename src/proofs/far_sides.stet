@@ -100,16 +100,7 @@ proof fn turning_keeps_a_crossing(way: Segment, edge: Segment) {
   prove edge.side(way.start) == side_after(0, a, b)
   prove edge.side(way.end) == side_after(length, a, b)
   prove way.side(edge.start) == length * a.left
-  prove way.side(edge.end) == length * b.left
-  scaling_keeps_signs(length, a, b)
-}
-
-proof fn scaling_keeps_signs(length: Int, a: Offset, b: Offset) {
-  require length >= 0
-  claim (side_after(0, a, b) != side_after(length, a, b)) == (length > 0 and a.left != b.left)
-  claim if length > 0 {
-    is_between(0, length * a.left, length * b.left) == is_between(0, a.left, b.left)
-  }
+  prove way.side(edge.end) == length * b.left  // So turning changes none of the four sides.
 }
 
 proof fn turned_crossing(a: Offset, b: Offset, length: Int, far: Int) {

@@ -11,10 +11,6 @@ pub proof fn edges_are_within_bounds(zone: Zone) {
   claim every edge in zone.edges {
     zone.bounds.surrounds(edge.start) and zone.bounds.surrounds(edge.end)
   }
-
-  edges = zone.edges
-  prove every edge in edges { zone.bounds.surrounds(edge.start) }
-  prove every i, edge in edges { edge.end == edges[after(edges, i)].start }
 }
 
 // From the cold side a ray crosses every edge at its level, and those come in pairs. From any other
