@@ -26,7 +26,8 @@
 - The first valid row in a clock hour stands for that hour. Later ones are listed and left off, not
   averaged. A time with no offset counts as UTC, so the hour that repeats in autumn needs offsets.
 - A row is also left off if it's damaged, lacks a value, or has a temperature outside the table.
-- Blank rows are skipped. A cell can't hold a line break, and any other line over 1 MiB is damaged.
+- A row whose cells are all blank is skipped. Any other line over 1 MiB counts as damaged, and a
+  cell can't hold a line break.
 - Numbers are rounded to 0.01 °C, 0.01% and 0.001 g/kg before they're judged. Temperatures above
   1,000 °C and water above 1,000,000 g/kg are refused.
 - The table is a straight line between rows. They may be in any order, but a temperature can't
@@ -34,7 +35,7 @@
 - The zone's edges are straight on the chart, so it takes more corners to follow a humidity curve.
   A zone is refused if it touches itself, leaves the table or reaches above 100% humidity.
 - Condensation risk is counted apart from the remedies, so a comfortable hour can have it too.
-- A remedy's amount is shown to the nearest 0.01 °C, 0.01 g/kg or 0.1% of outdoor air, but never as 0.
+- An amount is shown to the nearest 0.01 °C, 0.01 g/kg or 0.1% of outdoor air, but never as zero.
 - Percentages are rounded so that they add up to 100.
 - The picture lists the first ten rows that were left off, and the printed report lists them all.
 - With no valid hour, the empty chart is still saved.

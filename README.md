@@ -34,19 +34,50 @@ The exit code is 0 even if some rows were left off, 1 if no hour was valid, 2 fo
 input that can't be used, and 3 if the output couldn't be written.
 
 ## What's proved
+**The log**
+- Each line below the header that isn't blank is either a valid hour or left off under its own line
+  number, and never both. A line with a digit or an ASCII letter is never taken for blank.
+- No hour counts twice, and a row that can be read is only left off if another row has its hour.
+- No valid hour has a humidity outside 0 to 100%, or a temperature outside the table.
+- Air's capacity is on the straight line between the table's rows, and a reading's water content is
+  what its humidity amounts to, both within 0.001 g/kg.
+
+**The zone**
+- Its edges form a closed ring through the given corners, in order. No air in it is colder, warmer,
+  drier or wetter than all of the corners.
+- An outline is refused for its shape exactly when it has under three corners or touches itself.
+
+**Remedies**
 - Each valid hour is counted under comfort or exactly one remedy, and the counts add up.
-- Airing is suggested only if a mix of that hour's indoor and outdoor air is in the zone.
 - An hour is called comfortable exactly when it's in the zone. For any other, moving the air the way
   that its remedy says does reach the zone.
+- An uncomfortable hour gets airing exactly when a mix of its indoor and outdoor air is in the zone.
+- A pair of changes is only suggested if no single change, however large, would reach the zone.
 - If both the room and the outdoors are wetter than the whole zone, the remedy includes drying.
-- No valid hour has a humidity outside 0 to 100%, or a temperature outside the table. The valid
-  hours and the rows left off add up to the rows that were read.
-- The wall is never colder or warmer than both the room and the outdoors.
 
-Those proofs start from points on the chart and the zone's edges, and end at the counts.
+**Walls**
+- Each hour's wall follows the formula above, to the nearest 0.01 °C, from that hour's own readings
+  and `--wall-factor`. It's never colder or warmer than both the room and the outdoors.
+- An hour is at risk exactly when its wall is at or below the dew point that the table gives its
+  air. Colder weather, a colder room or more water in the air never takes a warning away.
+
+These proofs start from the values in the cells, and end at the verdicts and the counts. They're
+about runs that finish, and don't rule out a crash.
+
+## What's checked on every run
+The command asks the system whether the chart's file is one of the three inputs. It's proved that
+no file is saved unless all three answers were no. Another program could still swap the files in
+between.
 
 ## What's only tested
-Reading the files, building the zone from its corners, and converting humidity to water content;
-that no simpler remedy is missed, against a brute-force model; the amounts and percentages; the
-wall's temperature and the capacity that decide condensation; and that the SVG and the report show
-what was counted. That the chart isn't one of the inputs is checked on every run.
+- Splitting a line into cells, reading numbers and times from them, and so which rows can be read
+  and which share an hour. Also that the first of those is the one that's kept.
+- That the table and the corners are those in their files, and that a zone is refused if it leaves
+  the table or reaches above 100% humidity.
+- The physical constant in the humidity conversion, against a printed chart.
+- Which of several changes is smallest, and the amounts, against a brute-force model on a small
+  grid. The amounts are rounded for showing, so exactly that much may stop just short of the zone.
+- The percentages, and that the report shows what was counted.
+- The picture. Tests read it back by its own axes and legend, with hours of all ten classes. The
+  colors differ, each swatch matches its marks, and the marks, rings, curves and zone are where they
+  belong. Markup in a bad cell or the title leaves the SVG well formed.
