@@ -71,7 +71,7 @@ between.
 
 ## What's only tested
 - Splitting a line into cells, reading numbers and times from them, and so which rows can be read
-  and which share an hour. Also that the first of those is the one that's kept.
+  and which share an hour. Also that the first of those is kept, and that blank lines are skipped.
 - That the table and the corners are those in their files, and that a zone is refused if it leaves
   the table or reaches above 100% humidity.
 - The physical constant in the humidity conversion, against a printed chart.
