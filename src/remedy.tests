@@ -55,6 +55,23 @@ test "air that's barely outside the zone isn't given an amount of zero" {
     == "Let in outdoor air: 0.1% outdoor air"
 }
 
+test "an amount that falls between two digits is rounded up, so that it's enough" {
+  // These need 1.002 °C, 1.3333… g/kg and 33.33…%.
+  expect without_airing(19, 9.001) == "Heat: +1.01 °C"
+  expect without_airing(21, 3) == "Humidify: +1.334 g/kg"
+  expect summary(usual_zone(), point(27, 8), point(24, 8))
+    == "Let in outdoor air: 33.4% outdoor air"
+}
+
+test "an amount says so if rounding it up goes right through the zone" {
+  // Only a mix of exactly one third touches the corner at 26 °C and 12 g/kg.
+  expect summary(usual_zone(), point(27, 11), point(24, 14))
+    == "Let in outdoor air: almost 33.4% outdoor air"
+
+  spike = Zone([point(20, 4), point(21, 4), point(23, 10)])
+  expect summary(spike, point(19, 9.999), point(19, 9.999)) == "Heat: almost +4.00 °C"
+}
+
 test "a comfortable room isn't aired" {
   expect advise(usual_zone(), point(20, 4), point(23, 8)).remedy == :comfortable
 }
