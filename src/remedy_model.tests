@@ -124,11 +124,16 @@ fn best_answers(outline: [Spot], indoor: Spot, outdoor: Spot) -> List<Answer> {
   sized.filter(((size, _)) => size <= least + float_error).map(((_, change)) => change.answer())
 }
 
-// Whether the text is this number, to the places that it shows, and then this unit.
+// Whether the text is this number, rounded away from zero, and then this unit.
 fn shows(text: Str, number: F64, unit: Str) -> Bool {
-  shown = text.strip_suffix(unit)?.to_float() else return false
-  half_digit = if unit.starts_with("%") { 0.05 } else { 0.005 }
-  (shown - number).abs() <= half_digit + float_error
+  shown = text.trim_prefix("almost ").strip_suffix(unit)?.to_float() else return false
+  digit = match unit {
+    " °C" => 0.01
+    " g/kg" => 0.001
+    else => 0.1
+  }
+
+  shown * number > 0.0 and 0.0 <= shown.abs() - number.abs() + float_error < digit
 }
 
 fn Answer.matches(self, advice: Advice) -> Bool {
@@ -189,5 +194,36 @@ test "machines alone do the least from every spot around a wide, a tall and a no
       advice = advise(zone, spot.air(), spot.air())
       expect best_answers(outline, spot, spot).any(answer => answer.matches(advice))
     }
+  }
+}
+
+// The number before this unit in an amount, in thousandths. It's 0 if there's no such unit.
+fn thousandths(amount: Str, unit: Str) -> Int {
+  (before, some(_)) = amount.cut_text(unit) else return 0
+  word = before.words().last() else panic("nothing is before the unit")
+  (Thousandths.read(word.trim_prefix("+")) else panic("not a number")).units
+}
+
+type Thousandths = Decimal(3)
+
+fn ends_inside(outline: [Spot], indoor: Spot, outdoor: Spot, amount: Str) -> Bool {
+  aired = thousandths(amount, "%") / 100
+  x = indoor.x * (1000 - aired) + outdoor.x * aired + thousandths(amount, "°C")
+  y = indoor.y * (1000 - aired) + outdoor.y * aired + thousandths(amount, "g/kg")
+  is_inside(outline, x, y, 1000)
+}
+
+test "doing just what an amount says ends in the zone, exactly when it doesn't say almost" (
+  seed: u32,
+) {
+  var rng = random.new(seed)
+  outline = outline_from(List.filled_by(3 + rng.below(15), _ => random_spot(edit rng)))
+  if outline.size < 3 { return }
+
+  zone = Zone(outline.map(corner => corner.air()))
+  for _ in 0..50 {
+    (indoor, outdoor) = (random_spot(edit rng), random_spot(edit rng))
+    amount = advise(zone, indoor.air(), outdoor.air()).amount() else ""
+    expect ends_inside(outline, indoor, outdoor, amount) != amount.starts_with("almost ")
   }
 }
