@@ -35,7 +35,8 @@
 - The zone's edges are straight on the chart, so it takes more corners to follow a humidity curve.
   A zone is refused if it touches itself, leaves the table or reaches above 100% humidity.
 - Condensation risk is counted apart from the remedies, so a comfortable hour can have it too.
-- An amount is shown to the nearest 0.01 °C, 0.01 g/kg or 0.1% of outdoor air, but never as zero.
+- An amount is rounded up to 0.01 °C, 0.001 g/kg or 0.1% of outdoor air, so that it's enough. If that
+  much would go right through a tip of the zone, it says so, as in "almost 33.4% outdoor air".
 - Percentages are rounded so that they add up to 100.
 - The picture lists the first ten rows that were left off, and the printed report lists them all.
 - With no valid hour, the empty chart is still saved.

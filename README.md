@@ -76,7 +76,7 @@ between.
   the table or reaches above 100% humidity.
 - The physical constant in the humidity conversion, against a printed chart.
 - Which of several changes is smallest, and the amounts, against a brute-force model on a small
-  grid. The amounts are rounded for showing, so exactly that much may stop just short of the zone.
+  grid. Doing just what an amount says ends in the zone, unless it says "almost".
 - The percentages, and that the report shows what was counted.
 - The picture. Tests read it back by its own axes and legend, with hours of all ten classes. The
   colors differ, each swatch matches its marks, and the marks, rings, curves and zone are where they

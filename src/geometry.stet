@@ -10,7 +10,7 @@ pub fn Mix.unmixed(air: Air) -> Mix {
   Mix { from: air, to: air, part: 0, whole: 1 }
 }
 
-// For ranking and showing mixes. Whether one is in the zone is decided exactly.
+// For ranking mixes. Whether one is in the zone is decided exactly.
 pub fn Mix.share(self) -> F64 { F64(@part) / F64(@whole) }
 
 // A mix's coordinates, each times `whole` so that they're whole numbers.
@@ -58,23 +58,37 @@ pub fn Segment.spans(self, temperature: Temperature) -> Bool {
     and temperature <= max(@start.temperature, @end.temperature)
 }
 
-pub fn Segment.contains(self, point: Air) -> Bool {
-  claim result == Mix.unmixed(point).lies_on(self)
-
-  @side(point) == 0
-    and @spans(point.temperature)
-    and min(@start.water, @end.water) <= point.water <= max(@start.water, @end.water)
+// A mix's distance from a line is the same mix of its two airs' distances, times `whole`.
+fn Mix.blend(self, distance: fn(Air) -> Int) -> Int {
+  distance(@from) * (@whole - @part) + distance(@to) * @part
 }
 
-pub fn Segment.passes_right_of(self, point: Air) -> Bool {
-  claim result == Mix.unmixed(point).lies_left_of(self)
+fn Mix.warmth_over(self, point: Air) -> Int {
+  @blend(air => (air.temperature - point.temperature).units)
+}
 
-  if @start.water <= point.water < @end.water { return @side(point) > 0 }
-  @end.water <= point.water < @start.water and @side(point) < 0
+fn Mix.water_over(self, point: Air) -> Int { @blend(air => (air.water - point.water).units) }
+
+fn spans_zero(a: Int, b: Int) -> Bool { min(a, b) <= 0 <= max(a, b) }
+
+pub fn Segment.contains(self, mix: Mix) -> Bool {
+  claim result == mix.lies_on(self)
+
+  mix.blend(air => @side(air)) == 0
+    and spans_zero(mix.warmth_over(@start), mix.warmth_over(@end))
+    and spans_zero(mix.water_over(@start), mix.water_over(@end))
+}
+
+pub fn Segment.passes_right_of(self, mix: Mix) -> Bool {
+  claim result == mix.lies_left_of(self)
+
+  (over_start, over_end) = (mix.water_over(@start), mix.water_over(@end))
+  if over_end < 0 <= over_start { return mix.blend(air => @side(air)) > 0 }
+  over_start < 0 <= over_end and mix.blend(air => @side(air)) < 0
 }
 
 // Whether two results of `side` have exactly one 0 between them.
-fn straddles(a: Int, b: Int) -> Bool { a != b and min(a, b) <= 0 <= max(a, b) }
+fn straddles(a: Int, b: Int) -> Bool { a != b and spans_zero(a, b) }
 
 // Each reaches the other's line, and they aren't parallel.
 pub spec fn Segment.crosses(self, other: Segment) -> Bool {

@@ -133,27 +133,44 @@ fn nearest_corner(zone: Zone, indoor: Air) -> Mix {
 fn effort(zone: Zone, mix: Mix) -> F64 {
   width = F64(zone.bounds.warmest - zone.bounds.coldest)
   height = F64(zone.bounds.wettest - zone.bounds.driest)
-  degrees_added(mix).abs() / width + grams_added(mix).abs() / height
+  degrees = F64(mix.to.temperature - mix.from.temperature) * mix.share()
+  grams = F64(mix.to.water - mix.from.water) * mix.share()
+  degrees.abs() / width + grams.abs() / height
 }
-
-fn degrees_added(mix: Mix) -> F64 { F64(mix.to.temperature - mix.from.temperature) * mix.share() }
-fn grams_added(mix: Mix) -> F64 { F64(mix.to.water - mix.from.water) * mix.share() }
 
 // The least that's needed to reach the zone, such as "+1.50 °C", or none for comfortable air.
-// It's never rounded to zero, which would say to do nothing.
-pub fn Advice.amount(self) -> Text? {
+// A way that only grazes the zone can be out again by the next digit, and then this says "almost".
+pub fn Advice.amount(self, zone: Zone) -> Text? {
   if @remedy == :comfortable { return none }
-  if @remedy == :airing {
-    return "{max(@outcome.share() * 100.0, 0.1).to_fixed(1)}% outdoor air"
-  }
 
-  var changes = List<Text>()
-  if @remedy.warms != 0 { changes.push("{signed(degrees_added(@outcome))} °C") }
-  if @remedy.wets != 0 { changes.push("{signed(grams_added(@outcome))} g/kg") }
-  changes.join(" and ")
+  amount = if @remedy == :airing { rounded_share(@outcome) } else { rounded_change(@outcome) }
+  if zone.contains_mix(amount.outcome) { amount.text } else { "almost {amount.text}" }
 }
 
-fn signed(change: F64) -> Text {
-  sign = if change < 0.0 { "-" } else { "+" }
-  "{sign}{max(change.abs(), 0.01).to_fixed(2)}"
+// An amount that's rounded away from zero, and where just that much takes the room's air.
+data Rounded { text: Text, outcome: Mix }
+
+fn rounded_share(exact: Mix) -> Rounded {
+  per_mille = (exact.part * 1000).ceil_div(exact.whole)
+  Rounded {
+    text: "{per_mille / 10}.{per_mille % 10}% outdoor air",
+    outcome: Mix { ..exact, part: per_mille, whole: 1000 },
+  }
+}
+
+fn rounded_change(exact: Mix) -> Rounded {
+  Mix { from, to, part, whole } = exact
+  degrees = (to.temperature - from.temperature).mul_div(part, whole, :up) else panic("a part fits")
+  grams = (to.water - from.water).mul_div(part, whole, :up) else panic("a part fits")
+
+  var changes = List<Text>()
+  if degrees != 0 { changes.push("{signed(degrees)} °C") }
+  if grams != 0 { changes.push("{signed(grams)} g/kg") }
+
+  reached = Air { temperature: from.temperature + degrees, water: from.water + grams }
+  Rounded { text: changes.join(" and "), outcome: Mix.unmixed(reached) }
+}
+
+fn signed<D: Decimal>(change: D) -> Text {
+  if change.units > 0 { "+{change.text()}" } else { change.text() }
 }

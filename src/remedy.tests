@@ -3,7 +3,7 @@ import ./fixtures { notched_zone, point, usual_zone }
 
 fn summary(zone: Zone, indoor: Air, outdoor: Air) -> Text {
   advice = advise(zone, indoor, outdoor)
-  "{advice.remedy.label}: {advice.amount() else "nothing"}"
+  "{advice.remedy.label}: {advice.amount(zone) else "nothing"}"
 }
 
 // The outdoor air is the same as the room's, so it's of no use.
@@ -15,23 +15,23 @@ test "each side of the zone has its remedy" {
   expect without_airing(23, 8) == "Comfortable: nothing"
   expect without_airing(18.5, 6) == "Heat: +1.50 °C"
   expect without_airing(29, 10) == "Cool: -3.00 °C"
-  expect without_airing(23, 13) == "Dry: -2.50 g/kg"
-  expect without_airing(23, 3) == "Humidify: +2.00 g/kg"
-  expect without_airing(19, 13) == "Heat and dry: +1.00 °C and -4.00 g/kg"
-  expect without_airing(17, 3) == "Heat and humidify: +3.00 °C and +1.00 g/kg"
-  expect without_airing(30, 16) == "Cool and dry: -4.00 °C and -4.00 g/kg"
-  expect without_airing(30, 3) == "Cool and humidify: -4.00 °C and +3.00 g/kg"
+  expect without_airing(23, 13) == "Dry: -2.500 g/kg"
+  expect without_airing(23, 3) == "Humidify: +2.000 g/kg"
+  expect without_airing(19, 13) == "Heat and dry: +1.00 °C and -4.000 g/kg"
+  expect without_airing(17, 3) == "Heat and humidify: +3.00 °C and +1.000 g/kg"
+  expect without_airing(30, 16) == "Cool and dry: -4.00 °C and -4.000 g/kg"
+  expect without_airing(30, 3) == "Cool and humidify: -4.00 °C and +3.000 g/kg"
 }
 
 test "of two single changes that would do, the smaller is chosen" {
-  expect without_airing(22, 11) == "Dry: -1.00 g/kg"
+  expect without_airing(22, 11) == "Dry: -1.000 g/kg"
   leaning = Zone([point(22, 2), point(28, 2), point(26, 12), point(20, 12)])
   expect summary(leaning, point(21, 4), point(21, 4)) == "Heat: +0.60 °C"
 }
 
 test "one change is simpler than two, even if it only reaches a corner" {
   expect without_airing(19, 12) == "Heat: +7.00 °C"
-  expect without_airing(26, 15) == "Dry: -3.00 g/kg"
+  expect without_airing(26, 15) == "Dry: -3.000 g/kg"
 }
 
 test "airing can work when the outdoor air is itself uncomfortable" {
@@ -48,9 +48,9 @@ test "outdoor air that stops short of the zone, or passes it by, is no remedy" {
 }
 
 test "air that's barely outside the zone isn't given an amount of zero" {
-  expect without_airing(23, 10.501) == "Dry: -0.01 g/kg"
-  expect without_airing(23, 4.999) == "Humidify: +0.01 g/kg"
-  expect without_airing(30, 12.001) == "Cool and dry: -4.00 °C and -0.01 g/kg"
+  expect without_airing(23, 10.501) == "Dry: -0.001 g/kg"
+  expect without_airing(23, 4.999) == "Humidify: +0.001 g/kg"
+  expect without_airing(30, 12.001) == "Cool and dry: -4.00 °C and -0.001 g/kg"
   expect summary(usual_zone(), point(26.01, 8), point(-20, 0.5))
     == "Let in outdoor air: 0.1% outdoor air"
 }
@@ -70,6 +70,13 @@ test "an amount says so if rounding it up goes right through the zone" {
 
   spike = Zone([point(20, 4), point(21, 4), point(23, 10)])
   expect summary(spike, point(19, 9.999), point(19, 9.999)) == "Heat: almost +4.00 °C"
+}
+
+test "air at the far corners of the chart gets an amount too" {
+  zone = Zone([point(-273.15, 0), point(1000, 0), point(1000, 1_000_000)])
+  indoor = point(-273.15, 1_000_000)
+  expect summary(zone, indoor, point(1000, 0)) == "Let in outdoor air: 50.0% outdoor air"
+  expect summary(zone, indoor, indoor) == "Heat: +1273.15 °C"
 }
 
 test "a comfortable room isn't aired" {

@@ -6,7 +6,7 @@ import ./sheet { Flaw }
 import ./wall { Factor, Wall }
 import ./zone { Zone }
 
-pub data Hour { reading: Reading, advice: Advice, wall: Wall }
+pub data Hour { reading: Reading, advice: Advice, amount: Text?, wall: Wall }
 
 pub type Survey {
   pub readonly saturation: Table,
@@ -34,9 +34,11 @@ pub fn Survey.new(log: Readings, saturation: Table, zone: Zone, wall_factor: Fac
 
   hours = log.valid.map(reading => {
     (indoor, outdoor) = (reading.indoor.air, reading.outdoor.air)
+    advice = advise(zone, indoor, outdoor)
     Hour {
       reading,
-      advice: advise(zone, indoor, outdoor),
+      advice,
+      amount: advice.amount(zone),
       wall: Wall.between(indoor, outdoor.temperature, wall_factor, saturation),
     }
   })
@@ -75,7 +77,7 @@ pub Hour is Shown {
   fn text(self) -> Text {
     var text = "{@reading.time}: {@reading.indoor} indoors, {@reading.outdoor} outdoors."
     text += " {@advice.remedy.label}"
-    if @advice.amount() is some(amount) { text += ": {amount}" }
+    if @amount is some(amount) { text += ": {amount}" }
     if @wall.is_wet {
       text += ". Condensation risk on a wall at {@wall.surface} °C"
     }

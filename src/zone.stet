@@ -133,7 +133,7 @@ fn crosses_itself(edges: [Segment]) -> Bool {
 
       other = edges[(i + step) % edges.size]
       is_neighbor = step == edges.size - 1
-      if edge.contains(other.start) { return true }
+      if edge.contains(Mix.unmixed(other.start)) { return true }
       if not is_neighbor and edge.crossing(other) is not none { return true }
     }
   }
@@ -161,8 +161,14 @@ pub proof fn zone_is_within_its_bounds(zone: Zone, mix: Mix) {
 pub fn Zone.contains(self, point: Air) -> Bool {
   claim result == @holds(Mix.unmixed(point))
 
-  @edges.any(edge => edge.contains(point))
-    or @edges.count(edge => edge.passes_right_of(point)) % 2 == 1
+  @contains_mix(Mix.unmixed(point))
+}
+
+pub fn Zone.contains_mix(self, mix: Mix) -> Bool {
+  require mix.whole <= 1000  // This keeps the products within an Int.
+  claim result == @holds(mix)
+
+  @edges.any(edge => edge.contains(mix)) or @edges.count(edge => edge.passes_right_of(mix)) % 2 == 1
 }
 
 // Whether some mix of these two airs is in the zone.
