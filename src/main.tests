@@ -86,6 +86,15 @@ test "the chart is saved, with its title" with scenarios {
   })
 }
 
+test "a chart that's printed has standard output to itself" with scenarios {
+  with_tool(() => {
+    report_text = run_command("{command} --list").stdout
+    svg = read_file("chart.svg") else panic("it was saved")
+    expect run_command("{command.replace("chart.svg", "/dev/stdout")} --list")
+      == CommandResult { stdout: svg, stderr: report_text }
+  })
+}
+
 test "the chart never overwrites an input" with scenarios {
   input = each("log.csv", "table.csv", "zone.csv")
   with_tool(() => {
