@@ -37,3 +37,21 @@ for link in soft.svg hard.svg; do
   grep -q 'zone.csv: the chart would overwrite this input' refusal
   cmp zone.csv zone.before
 done
+
+# However -o names standard output, and whether that's a pipe or a file, the chart and the report
+# come out whole and apart.
+head -n 1100 log.csv > short.csv
+draw() { "$PROGRAM" short.csv --saturation table.csv --comfort zone.csv --list -o "$1"; }
+draw saved.svg > saved.report
+ln -s /dev/stdout stdout.svg
+for name in /dev/stdout /dev/fd/1 stdout.svg; do
+  draw $name 2> report | cat > printed.svg
+  cmp printed.svg saved.svg
+  cmp report saved.report
+done
+
+for name in /dev/stdout /dev/fd/1 stdout.svg printed.svg; do
+  draw $name 2> report > printed.svg
+  cmp printed.svg saved.svg
+  cmp report saved.report
+done
