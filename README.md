@@ -11,6 +11,8 @@ It saves the SVG, and prints the legend's counts and every row that it left off.
 at a mark to see its readings and how much of its remedy it needs. `--list` prints that for every
 hour. The example's log is made up: five days of each season, with four bad rows.
 
+With `-o /dev/stdout`, the chart is printed and the report goes to standard error.
+
 ## Inputs
 Each is a comma-separated file with a header. Columns may be in any order, and others are ignored.
 

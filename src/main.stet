@@ -73,9 +73,22 @@ fn save_chart(options: Options, svg: Str) {
 }
 
 fn write_results(options: Options, room: Survey) {
+  // This is asked first, since saving may put a new file under that name.
+  is_chart_printed = is_standard_output(options.out)
   save_chart(options, page.draw(room, options.title))
-  io.write_stdout(report.summary(room))
-  if options.list { io.write_stdout("\n{report.hour_list(room)}") }
+
+  var text = report.summary(room)
+  if options.list { text += "\n{report.hour_list(room)}" }
+  if is_chart_printed { write_stderr(text) } else { io.write_stdout(text) }
+}
+
+// `io.save_or_print` prints to these two names even on a system that has no such files.
+fn is_standard_output(file: cli.File) -> Bool {
+  file.text() is "/dev/stdout" | "/dev/fd/1" or io.is_same_file(file.path(), "/dev/stdout")
+}
+
+fn write_stderr(text: Str) {
+  if Stderr.write(text) is :failed(reason) { fail io.error("standard error", reason) }
 }
 
 fn run(options: Options) {
