@@ -43,6 +43,13 @@ test "an hour counts once, however it's written" {
     == ["line 3: time \"{again}\" repeats the hour of line 2"]
 }
 
+test "a moment counts once, even on two clocks that are half an hour apart" {
+  (utc, india) = ("2026-01-05 07:00Z", "2026-01-05 12:30+05:30")
+  (first, again) = each((utc, india), (india, utc))
+  expect flaws(["{first},21,40,5,80", "{again},21,40,5,80"])
+    == ["line 3: time \"{again}\" repeats the hour of line 2"]
+}
+
 test "a bad row doesn't use up its hour" {
   expect flaws(["2026-01-05 07:00,21,,5,80", "2026-01-05 07:01,21,40,5,80"])
     == ["line 2: indoor_rh is missing"]
