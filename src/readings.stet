@@ -42,9 +42,10 @@ spec fn Readings.accounts_for(self, lines: [Int]) -> Bool {
   is_permutation(@valid.map(reading => reading.line) + @left_off.map(flaw => flaw.line), lines)
 }
 
+// No moment is in two hours, even if their clocks differ by part of an hour.
 spec fn has_each_hour_once(readings: [Reading]) -> Bool {
   every i in 0..readings.size {
-    every j in 0..i { readings[j].hour != readings[i].hour }
+    every j in 0..i { (readings[j].hour - readings[i].hour).abs() >= 3600 }
   }
 }
 
