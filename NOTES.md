@@ -25,6 +25,7 @@
 ## Other rules
 - The first valid row in a clock hour stands for that hour. Later ones are listed and left off, not
   averaged. A time with no offset counts as UTC, so the hour that repeats in autumn needs offsets.
+  If offsets differ by part of an hour, a row whose hour overlaps an earlier row's is a repeat too.
 - A row is also left off if it's damaged, lacks a value, or has a temperature outside the table.
 - A row whose cells are all blank is skipped. Any other line over 1 MiB counts as damaged, and a
   cell can't hold a line break.

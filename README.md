@@ -39,7 +39,7 @@ input that can't be used, and 3 if the output couldn't be written.
 **The log**
 - Each line below the header that isn't blank is either a valid hour or left off under its own line
   number, and never both. A line with a digit or an ASCII letter is never taken for blank.
-- No hour counts twice, and a row that can be read is only left off if another row has its hour.
+- No two valid hours overlap, and a row that can be read is only left off if its hour overlaps one.
 - No valid hour has a humidity outside 0 to 100%, or a temperature outside the table.
 - Air's capacity is on the straight line between the table's rows, and a reading's water content is
   what its humidity amounts to, both within 0.001 g/kg.

@@ -4,6 +4,7 @@ import ./air { Air, Humidity }
 import ./saturation { Table }
 import ./setup { covered_temperature }
 import ./sheet { Flaw, Row, Sheet, lines_below_header }
+import ./timeline { Timeline, overlap }
 
 pub data Sample { air: Air, humidity: Humidity }
 
@@ -45,18 +46,18 @@ spec fn Readings.accounts_for(self, lines: [Int]) -> Bool {
 // No moment is in two hours, even if their clocks differ by part of an hour.
 spec fn has_each_hour_once(readings: [Reading]) -> Bool {
   every i in 0..readings.size {
-    every j in 0..i { (readings[j].hour - readings[i].hour).abs() >= 3600 }
+    every j in 0..i { not overlap(readings[j].hour, readings[i].hour) }
   }
 }
 
-// Every hour is what its row says, and a good row is only left off if another has its hour.
+// Every hour is what its row says, and a good row is only left off if its hour overlaps another.
 spec fn are_read_from(readings: [Reading], log: Sheet, rows: [Row], saturation: Table) -> Bool {
   (every reading in readings {
     any row in rows { reading_in(log, row, saturation) == reading }
   })
     and every row in rows {
       if reading_in(log, row, saturation) is some(good) {
-        any kept in readings { kept.hour == good.hour }
+        any kept in readings { overlap(kept.hour, good.hour) }
       }
     }
 }
@@ -87,40 +88,35 @@ fn sift(log: Sheet, saturation: Table) -> Readings {
   claim has_each_hour_once(result.valid)
   claim are_read_from(result.valid, log, log.rows, saturation)
 
-  var valid = List<Reading>(), left_off = List<Flaw>(), lines_by_hour = Map<Int, Int>()
+  var valid = List<Reading>(), left_off = List<Flaw>(), taken = Timeline()
   for at, row in log.rows {
     invariant is_permutation(
       valid.map(reading => reading.line) + left_off.map(flaw => flaw.line),
       log.rows[..at].map(done => done.line),
     )
-    invariant every kept in valid { lines_by_hour.has(kept.hour) }
-    invariant every hour, _ in lines_by_hour {
-      any kept in valid { kept.hour == hour }
+    invariant every kept in valid { taken.has(kept.hour) }
+    invariant every hour: Int {
+      if taken.has(hour) {
+        any kept in valid { kept.hour == hour }
+      }
     }
 
     invariant are_read_from(valid, log, log.rows[..at], saturation)
 
-    valid.push(read_new_hour(log, row, saturation, edit lines_by_hour)) catch flaw {
-      left_off.push(flaw)
-    }
+    valid.push(read_new_hour(log, row, saturation, edit taken)) catch flaw { left_off.push(flaw) }
   }
 
   Readings { valid, left_off }
 }
 
-// The first valid row in each hour stands for that hour, and is noted in `lines_by_hour`.
-fn read_new_hour(
-  log: Sheet,
-  row: Row,
-  saturation: Table,
-  edit lines_by_hour: Map<Int, Int>,
-) -> Reading {
+// The first valid row in each hour stands for that hour, and is noted in `taken`.
+fn read_new_hour(log: Sheet, row: Row, saturation: Table, edit taken: Timeline) -> Reading {
   reading = read_row(log, row, saturation)
-  if lines_by_hour.get(reading.hour) is some(line) {
-    fail log.cell(row, "time").flaw("repeats the hour of line {line}")
+  if taken.overlapping(reading.hour) is some(other) {
+    fail log.cell(row, "time").flaw("repeats the hour of line {other.line}")
   }
 
-  lines_by_hour[reading.hour] = row.line
+  taken.add(timeline.Entry { hour: reading.hour, line: row.line })
   reading
 }
 

@@ -50,6 +50,12 @@ test "a moment counts once, even on two clocks that are half an hour apart" {
     == ["line 3: time \"{again}\" repeats the hour of line 2"]
 }
 
+test "hours that follow each other are all kept, on any clock and in any order" {
+  offset = each("Z", "+05:30", "+05:45", "-03:30")
+  stamps = ["1970-01-01 00:59", "1969-12-31 23:59", "1970-01-01 01:00"]
+  expect flaws([stamps.map(stamp => "{stamp}{offset},21,40,5,80").join("\n")]) == []
+}
+
 test "a bad row doesn't use up its hour" {
   expect flaws(["2026-01-05 07:00,21,,5,80", "2026-01-05 07:01,21,40,5,80"])
     == ["line 2: indoor_rh is missing"]
