@@ -69,6 +69,10 @@ test "hours follow the logger's clock" {
   expect start_of_hour(each("", "2026-01-05", "2026-01-05 24:00", "2026-01-05 07:0é")) is none
 }
 
+test "a leap second doesn't take the next hour's place" {
+  expect flaws(["2016-12-31 23:59:60,21,40,5,80", "2017-01-01 00:00,21,40,5,80"]) == []
+}
+
 // With only three hours, rows often compete for one.
 type ClockHour = Int where 0 <= it <= 2
 
