@@ -73,6 +73,21 @@ test "a leap second doesn't take the next hour's place" {
   expect flaws(["2016-12-31 23:59:60,21,40,5,80", "2017-01-01 00:00,21,40,5,80"]) == []
 }
 
+test "nothing after a stamp's hour moves it to another hour" {
+  // In each of these, the clock's hour includes the leap second that ended 2016.
+  (hour, offset, start) = each(
+    ("2016-12-31 23", "", 1_483_225_200),
+    ("2016-12-31T15", "-08:00", 1_483_225_200),
+    ("2017-01-01T05", "+05:30", 1_483_227_000),
+  )
+  for minute in 0..60 {
+    for seconds in ["", ":00", ":59", ":59.9999999999", ":60", ":60.5"] {
+      found = start_of_hour("{hour}:{minute.zero_pad(2)}{seconds}{offset}")
+      expect found == start or (found is none and seconds.starts_with(":60"))
+    }
+  }
+}
+
 // With only three hours, rows often compete for one.
 type ClockHour = Int where 0 <= it <= 2
 
