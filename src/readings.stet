@@ -148,7 +148,8 @@ fn start_of_hour(stamp: Str) -> Int? {
   full = "{to_minute.replace(" ", "T")}{seconds}{rest}"
   (instant, offset) = try (parse_zoned(full) else parse_zoned("{full}Z"))
 
-  utc = instant.to_parts().0
+  // A leap second is parsed as the start of the next minute.
+  utc = instant.to_parts().0 - if rest.starts_with(":60") { 1 } else { 0 }
   utc - (utc + offset * 60).floor_mod(3600)
 }
 
