@@ -53,6 +53,12 @@ pub fn Segment.side(self, point: Air) -> Int {
     - (@end.water - @start.water).units * (point.temperature - @start.temperature).units
 }
 
+// `crosses` shares `side` with the code, so this checks it against a formula that the code can't
+// use.
+pub proof fn side_follows_its_definition(segment: Segment, point: Air) {
+  claim segment.side(point) == Mix.unmixed(point).side_of(segment)
+}
+
 pub fn Segment.spans(self, temperature: Temperature) -> Bool {
   min(@start.temperature, @end.temperature) <= temperature
     and temperature <= max(@start.temperature, @end.temperature)

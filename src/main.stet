@@ -53,6 +53,21 @@ fn read_survey(options: Options) -> Survey {
     }
   }
 
+  // The hours are placed and judged by the table and the zone that were read.
+  claim if succeeds {
+    any setup.read_table(_) returned given { identical(result.saturation, given) }
+  }
+
+  claim if succeeds {
+    any setup.read_zone(_, used) returned given {
+      identical(result.zone, given) and identical(result.saturation, used)
+    }
+  }
+
+  claim if succeeds {
+    every Readings.read(_, used) returned _ { identical(result.saturation, used) }
+  }
+
   table_file = read_input(options.saturation)
   saturation = setup.read_table(table_file) catch e { fail bad_input(options.saturation, "{e}") }
   zone_file = read_input(options.comfort)
