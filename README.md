@@ -14,7 +14,8 @@ hour. The example's log is made up: five days of each season, with four bad rows
 With `-o /dev/stdout`, the chart is printed and the report goes to standard error.
 
 ## Inputs
-Each is a comma-separated file with a header. Columns may be in any order, and others are ignored.
+Each is a comma-separated file with a header. Columns may be in any order. Others are ignored, as
+long as each line is valid CSV in UTF-8.
 
 | File | Columns | Rows |
 |-|-|-|
@@ -45,8 +46,9 @@ input that can't be used, and 3 if the output couldn't be written.
   what its humidity amounts to, both within 0.001 g/kg.
 
 **The zone**
-- Its edges form a closed ring through the given corners, in order. No air in it is colder, warmer,
-  drier or wetter than all of the corners.
+- Every hour is judged by the zone and the table that were read.
+- The zone's edges form a closed ring through the given corners, in order. No air in it is colder,
+  warmer, drier or wetter than all of the corners.
 - An outline is refused for its shape exactly when it has under three corners or touches itself.
 
 **Remedies**
@@ -63,8 +65,8 @@ input that can't be used, and 3 if the output couldn't be written.
 - An hour is at risk exactly when its wall is at or below the dew point that the table gives its
   air. Colder weather, a colder room or more water in the air never takes a warning away.
 
-These proofs start from the values in the cells, and end at the verdicts and the counts. They're
-about runs that finish, and don't rule out a crash.
+These proofs start from the cells' values once they're rounded, and end at the verdicts and the
+counts. They're about runs that finish, and don't rule out a crash.
 
 ## What's checked on every run
 The command asks the system whether the chart's file is one of the three inputs. It's proved that
@@ -79,7 +81,7 @@ between.
 - The physical constant in the humidity conversion, against a printed chart.
 - Which of several changes is smallest, and the amounts, against a brute-force model on a small
   grid. Doing just what an amount says ends in the zone, unless it says "almost".
-- The percentages, and that the report shows what was counted.
+- The percentages, and that the report shows what was counted and stays out of a printed chart.
 - The picture. Tests read it back by its own axes and legend, with hours of all ten classes. The
   colors differ, each swatch matches its marks, and the marks, rings, curves and zone are where they
   belong. Markup in a bad cell or the title leaves the SVG well formed.
