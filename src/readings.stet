@@ -90,10 +90,13 @@ fn sift(log: Sheet, saturation: Table) -> Readings {
 
   var valid = List<Reading>(), left_off = List<Flaw>(), taken = Timeline()
   for at, row in log.rows {
+    // Each row so far is an hour or is listed.
     invariant is_permutation(
       valid.map(reading => reading.line) + left_off.map(flaw => flaw.line),
       log.rows[..at].map(done => done.line),
     )
+
+    // `taken` has just the hours that were kept.
     invariant every kept in valid { taken.has(kept.hour) }
     invariant every hour: Int {
       if taken.has(hour) {
@@ -101,6 +104,7 @@ fn sift(log: Sheet, saturation: Table) -> Readings {
       }
     }
 
+    // No good row so far was left off without cause.
     invariant are_read_from(valid, log, log.rows[..at], saturation)
 
     valid.push(read_new_hour(log, row, saturation, edit taken)) catch flaw { left_off.push(flaw) }

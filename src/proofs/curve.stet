@@ -25,13 +25,13 @@ proof fn stretches_never_fall(saturation: Table, i: Int, j: Int, a: Air, b: Air)
 
   claim a.water <= b.water
 
-  if i == j { line_never_falls(rows[i - 1], rows[i], a, b) }
+  if i == j { line_never_falls(rows[i - 1], rows[i], a, b) }  // Both are on one stretch.
 
   // On different stretches, a is no wetter than the next row, and b is no drier than the previous.
   if i < j { rows_rise(saturation, i, j - 1) }
   if j < i { rows_rise(saturation, j, i - 1) }
   line_stays_between(rows[i - 1], rows[i], a)
-  line_stays_between(rows[j - 1], rows[j], b)
+  line_stays_between(rows[j - 1], rows[j], b)  // The same goes for b's stretch.
 }
 
 proof fn rows_rise(saturation: Table, i: Int, j: Int) {
