@@ -1,36 +1,20 @@
 // Sorts the rows of a sensor log into possible readings and ones that are left off.
-import time
-import ./air { Air, Humidity }
+import ./sample { Sample, read_sample }
 import ./saturation { Table }
-import ./setup { covered_temperature }
 import ./sheet { Flaw, Row, Sheet, lines_below_header }
+import ./stamp { read_stamp }
 import ./timeline { Timeline, overlap }
-
-pub data Sample { air: Air, humidity: Humidity }
 
 pub data Reading {
   line: Int,
-  hour: Int,  // when its hour began, in seconds since 1970
+  second: Int,  // when it was logged, in seconds since 1970
+  hour: Int,    // when its hour began, likewise
   time: Text,
   indoor: Sample,
   outdoor: Sample,
 }
 
 pub data Readings { valid: List<Reading>, left_off: List<Flaw> }
-
-pub Sample is Shown {
-  fn text(self) -> Text {
-    temperature = @air.temperature.text().without_trailing_zeros()
-    "{temperature} °C and {@humidity.text().without_trailing_zeros()}%"
-  }
-}
-
-spec fn Sample.is_possible(self, saturation: Table) -> Bool {
-  0 <= @humidity <= 100
-    and saturation.covers(@air.temperature)
-    and @air.water <= saturation.capacity(@air.temperature)
-    and @air == saturation.air_at(@air.temperature, @humidity)
-}
 
 spec fn Reading.is_possible(self, saturation: Table) -> Bool {
   @indoor.is_possible(saturation) and @outdoor.is_possible(saturation)
@@ -128,35 +112,9 @@ fn read_row(log: Sheet, row: Row, saturation: Table) -> Reading {
   claim if succeeds { result.is_possible(saturation) and result.line == row.line }
   claim if fails Flaw(flaw) { flaw.line == row.line }
 
-  stamp = log.cell(row, "time")
-  hour = start_of_hour(stamp.text) else fail stamp.flaw("isn't a time such as 2026-01-31 14:00")
+  time = log.cell(row, "time")
+  when = read_stamp(time)
   indoor = read_sample(log, row, "indoor", saturation)
   outdoor = read_sample(log, row, "outdoor", saturation)
-  Reading { line: row.line, hour, time: stamp.text, indoor, outdoor }
-}
-
-fn read_sample(log: Sheet, row: Row, place: Str, saturation: Table) -> Sample {
-  claim if succeeds { result.is_possible(saturation) }
-
-  temperature = covered_temperature(log.cell(row, "{place}_c"), saturation)
-  humidity = log.cell(row, "{place}_rh").humidity()
-  Sample { air: saturation.air_at(temperature, humidity), humidity }
-}
-
-// When the hour on the logger's clock began, in seconds since 1970. The stamp is RFC 3339, though
-// it may leave out its seconds and its offset.
-fn start_of_hour(stamp: Str) -> Int? {
-  to_minute = stamp.first_bytes("2026-01-31 14:00".size)
-  rest = stamp[to_minute.size..]
-  seconds = if rest.starts_with(":") { "" } else { ":00" }
-  full = "{to_minute.replace(" ", "T")}{seconds}{rest}"
-  (instant, offset) = try (parse_zoned(full) else parse_zoned("{full}Z"))
-
-  // A leap second is parsed as the start of the next minute.
-  utc = instant.to_parts().0 - if rest.starts_with(":60") { 1 } else { 0 }
-  utc - (utc + offset * 60).floor_mod(3600)
-}
-
-fn parse_zoned(stamp: Str) -> (time.Timestamp, time.Offset)? {
-  time.Timestamp.parse_zoned(stamp) catch _ { return none }
+  Reading { line: row.line, second: when.second, hour: when.hour, time: time.text, indoor, outdoor }
 }

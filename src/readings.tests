@@ -8,6 +8,7 @@ test "a row becomes two points on the chart" {
   expect Readings.read(log_of(["2026-01-05 07:00,20,100,-20,0"]), sea_level()).valid == [
     Reading {
       line: 2,
+      second: 1_767_596_400,
       hour: 1_767_596_400,
       time: "2026-01-05 07:00",
       indoor: Sample { air: point(20, 14.76), humidity: 100 },
@@ -61,31 +62,8 @@ test "a bad row doesn't use up its hour" {
     == ["line 2: indoor_rh is missing"]
 }
 
-test "hours follow the logger's clock" {
-  expect start_of_hour("2026-10-25T02:00+02:00") != start_of_hour("2026-10-25T02:00+01:00")
-  expect start_of_hour(each("1970-01-01T06:01+05:30", "1970-01-01T06:59+05:30")) == 1800
-  expect start_of_hour("1969-12-31 23:30") == -3600
-  expect start_of_hour("9999-12-31 23:00") is not none
-  expect start_of_hour(each("", "2026-01-05", "2026-01-05 24:00", "2026-01-05 07:0é")) is none
-}
-
 test "a leap second doesn't take the next hour's place" {
   expect flaws(["2016-12-31 23:59:60,21,40,5,80", "2017-01-01 00:00,21,40,5,80"]) == []
-}
-
-test "nothing after a stamp's hour moves it to another hour" {
-  // In each of these, the clock's hour includes the leap second that ended 2016.
-  (hour, offset, start) = each(
-    ("2016-12-31 23", "", 1_483_225_200),
-    ("2016-12-31T15", "-08:00", 1_483_225_200),
-    ("2017-01-01T05", "+05:30", 1_483_227_000),
-  )
-  for minute in 0..60 {
-    for seconds in ["", ":00", ":59", ":59.9999999999", ":60", ":60.5"] {
-      found = start_of_hour("{hour}:{minute.zero_pad(2)}{seconds}{offset}")
-      expect found == start or (found is none and seconds.starts_with(":60"))
-    }
-  }
 }
 
 // With only three hours, rows often compete for one.
