@@ -1,6 +1,6 @@
 // Values that the tests of several modules share.
 import ./air { Air, Temperature, Water }
-import ./readings { Readings }
+import ./readings { Method, Readings }
 import ./saturation { Table }
 import ./survey { Survey }
 import ./zone { Zone }
@@ -45,9 +45,11 @@ pub fn log_of(rows: [Str]) -> Text {
   "time,indoor_c,indoor_rh,outdoor_c,outdoor_rh\n{rows.join("\n")}\n"
 }
 
-pub fn survey_of(rows: [Str]) -> Survey {
-  Survey(Readings.read(log_of(rows), sea_level()), sea_level(), usual_zone(), 0.7)
+pub fn survey_of(rows: [Str], method: Method = Method {}) -> Survey {
+  Survey(Readings.read(log_of(rows), sea_level(), method), sea_level(), usual_zone(), 0.7)
 }
+
+pub fn averaged() -> Method { Method { is_averaged: true } }
 
 // Two hours to heat, one to air, a comfortable one with a wet wall, and an impossible one.
 pub const mixed_day: [Str] = [

@@ -3,7 +3,7 @@ import cli
 import io
 import system
 import ./chart/page
-import ./readings { Readings }
+import ./readings { Method, Readings }
 import ./report
 import ./setup
 import ./survey { Survey }
@@ -17,6 +17,7 @@ data Options {
   out: cli.File,  // where to save the chart, as SVG
   title: Text = "Room air comfort",  // the chart's heading
   wall_factor: wall.Factor = 0.7,  // how warm the coldest wall is, from outdoors to indoors
+  average: Bool,  // use the mean of all the rows in each hour, and not just the first
   list: Bool,  // also print every hour, sorted by remedy
 }
 
@@ -47,10 +48,9 @@ fn read_input(file: cli.File) -> List<u8> {
 
 fn read_survey(options: Options) -> Survey {
   claim if succeeds { result.wall_factor == options.wall_factor }
+  claim if succeeds { result.is_averaged == options.average }
   claim if succeeds {
-    any Readings.read(_, _) returned log {
-      result.hours.map(hour => hour.reading) == log.valid and result.left_off == log.left_off
-    }
+    any Readings.read(_, _, _) returned log { result.is_made_from(log) }
   }
 
   // The hours are placed and judged by the table and the zone that were read.
@@ -65,7 +65,7 @@ fn read_survey(options: Options) -> Survey {
   }
 
   claim if succeeds {
-    every Readings.read(_, used) returned _ { identical(result.saturation, used) }
+    every Readings.read(_, used, _) returned _ { identical(result.saturation, used) }
   }
 
   table_file = read_input(options.saturation)
@@ -73,7 +73,11 @@ fn read_survey(options: Options) -> Survey {
   zone_file = read_input(options.comfort)
   zone = setup.read_zone(zone_file, saturation) catch e { fail bad_input(options.comfort, "{e}") }
   log_file = read_input(options.readings)
-  log = Readings.read(log_file, saturation) catch e { fail bad_input(options.readings, "{e}") }
+  method = Method { is_averaged: options.average }
+  log = Readings.read(log_file, saturation, method) catch e {
+    fail bad_input(options.readings, "{e}")
+  }
+
   Survey(log, saturation, zone, options.wall_factor)
 }
 

@@ -14,34 +14,50 @@ pub data Reading {
   outdoor: Sample,
 }
 
-pub data Readings { valid: List<Reading>, left_off: List<Flaw> }
+// `valid` has the rows that are used. They only share an hour if `is_averaged`.
+pub data Readings { valid: List<Reading>, left_off: List<Flaw>, is_averaged: Bool = false }
 
-spec fn Reading.is_possible(self, saturation: Table) -> Bool {
+// How a log is to be read.
+pub data Method { is_averaged: Bool = false }
+
+pub spec fn Reading.is_possible(self, saturation: Table) -> Bool {
   @indoor.is_possible(saturation) and @outdoor.is_possible(saturation)
 }
 
 const columns: [Str] = ["time", "indoor_c", "indoor_rh", "outdoor_c", "outdoor_rh"]
 
-// Each of these lines is either an hour or listed, once, and no other line is.
+// Each of these lines is either used or listed, once, and no other line is.
 spec fn Readings.accounts_for(self, lines: [Int]) -> Bool {
   is_permutation(@valid.map(reading => reading.line) + @left_off.map(flaw => flaw.line), lines)
 }
 
-// No moment is in two hours, even if their clocks differ by part of an hour.
-spec fn has_each_hour_once(readings: [Reading]) -> Bool {
+// No moment is in two hours, even if their clocks differ by part of an hour. Rows that are averaged
+// may share an hour, but not a second.
+spec fn clash(a: Reading, b: Reading, is_averaged: Bool) -> Bool {
+  (is_averaged and a.second == b.second)
+    or (overlap(a.hour, b.hour) and not (is_averaged and a.hour == b.hour))
+}
+
+spec fn has_no_clash(readings: [Reading], is_averaged: Bool) -> Bool {
   every i in 0..readings.size {
-    every j in 0..i { not overlap(readings[j].hour, readings[i].hour) }
+    every j in 0..i { not clash(readings[j], readings[i], is_averaged) }
   }
 }
 
-// Every hour is what its row says, and a good row is only left off if its hour overlaps another.
-spec fn are_read_from(readings: [Reading], log: Sheet, rows: [Row], saturation: Table) -> Bool {
+// Every reading is what its row says, and a good row is only left off if it clashes with one.
+spec fn are_read_from(
+  readings: [Reading],
+  log: Sheet,
+  rows: [Row],
+  saturation: Table,
+  method: Method,
+) -> Bool {
   (every reading in readings {
     any row in rows { reading_in(log, row, saturation) == reading }
   })
     and every row in rows {
       if reading_in(log, row, saturation) is some(good) {
-        any kept in readings { overlap(kept.hour, good.hour) }
+        any kept in readings { clash(kept, good, method.is_averaged) }
       }
     }
 }
@@ -51,30 +67,33 @@ spec fn reading_in(log: Sheet, row: Row, saturation: Table) -> Reading? {
 }
 
 // Fails only for a bad header.
-pub fn Readings.read(file: [u8], saturation: Table) -> Readings {
+pub fn Readings.read(file: [u8], saturation: Table, method: Method = Method {}) -> Readings {
   claim if succeeds { result.accounts_for(lines_below_header(file)) }
   claim if succeeds {
     every reading in result.valid { reading.is_possible(saturation) }
   }
 
-  claim if succeeds { has_each_hour_once(result.valid) }
+  claim if succeeds { result.is_averaged == method.is_averaged }
+  claim if succeeds { has_no_clash(result.valid, method.is_averaged) }
   claim if Sheet.read(file, columns) returns log {
-    succeeds and are_read_from(result.valid, log, log.rows, saturation)
+    succeeds and are_read_from(result.valid, log, log.rows, saturation, method)
   }
 
-  sift(Sheet.read(file, columns), saturation)
+  sift(Sheet.read(file, columns), saturation, method)
 }
 
-fn sift(log: Sheet, saturation: Table) -> Readings {
+fn sift(log: Sheet, saturation: Table, method: Method) -> Readings {
   claim result.valid.size + result.left_off.size == log.rows.size
   claim result.accounts_for(log.rows.map(row => row.line))
   claim every reading in result.valid { reading.is_possible(saturation) }
-  claim has_each_hour_once(result.valid)
-  claim are_read_from(result.valid, log, log.rows, saturation)
+  claim result.is_averaged == method.is_averaged
+  claim has_no_clash(result.valid, method.is_averaged)
+  claim are_read_from(result.valid, log, log.rows, saturation, method)
 
-  var valid = List<Reading>(), left_off = List<Flaw>(), taken = Timeline()
+  var valid = List<Reading>(), left_off = List<Flaw>()
+  var taken = Timeline(), line_at = Map<Int, Int>()
   for at, row in log.rows {
-    // Each row so far is an hour or is listed.
+    // Each row so far is used or is listed.
     invariant is_permutation(
       valid.map(reading => reading.line) + left_off.map(flaw => flaw.line),
       log.rows[..at].map(done => done.line),
@@ -88,23 +107,45 @@ fn sift(log: Sheet, saturation: Table) -> Readings {
       }
     }
 
-    // No good row so far was left off without cause.
-    invariant are_read_from(valid, log, log.rows[..at], saturation)
+    // When rows are averaged, `line_at` has just the seconds that were kept.
+    invariant every kept in valid { not method.is_averaged or line_at.has(kept.second) }
+    invariant every second, _ in line_at {
+      any kept in valid { kept.second == second }
+    }
 
-    valid.push(read_new_hour(log, row, saturation, edit taken)) catch flaw { left_off.push(flaw) }
+    // No good row so far was left off without cause.
+    invariant are_read_from(valid, log, log.rows[..at], saturation, method)
+
+    valid.push(read_new_row(log, row, saturation, method, edit taken, edit line_at)) catch flaw {
+      left_off.push(flaw)
+    }
   }
 
-  Readings { valid, left_off }
+  Readings { valid, left_off, is_averaged: method.is_averaged }
 }
 
-// The first valid row in each hour stands for that hour, and is noted in `taken`.
-fn read_new_hour(log: Sheet, row: Row, saturation: Table, edit taken: Timeline) -> Reading {
+// Fails for a row that repeats one already used. `taken` notes each hour's first row, and `line_at`
+// the row at each second.
+fn read_new_row(
+  log: Sheet,
+  row: Row,
+  saturation: Table,
+  method: Method,
+  edit taken: Timeline,
+  edit line_at: Map<Int, Int>,
+) -> Reading {
   reading = read_row(log, row, saturation)
-  if taken.overlapping(reading.hour) is some(other) {
-    fail log.cell(row, "time").flaw("repeats the hour of line {other.line}")
+  if method.is_averaged and line_at.get(reading.second) is some(line) {
+    fail log.cell(row, "time").flaw("repeats the time of line {line}")
   }
 
-  taken.add(timeline.Entry { hour: reading.hour, line: row.line })
+  match taken.overlapping(reading.hour) {
+    none => taken.add(timeline.Entry { hour: reading.hour, line: row.line })
+    some(same) if method.is_averaged and same.hour == reading.hour => {}
+    some(other) => fail log.cell(row, "time").flaw("repeats the hour of line {other.line}")
+  }
+
+  if method.is_averaged { line_at[reading.second] = row.line }
   reading
 }
 
@@ -117,4 +158,48 @@ fn read_row(log: Sheet, row: Row, saturation: Table) -> Reading {
   indoor = read_sample(log, row, "indoor", saturation)
   outdoor = read_sample(log, row, "outdoor", saturation)
   Reading { line: row.line, second: when.second, hour: when.hour, time: time.text, indoor, outdoor }
+}
+
+// Each hour's rows. Hours come in the order of their first rows.
+pub fn Readings.by_hour(self) -> List<List<Reading>> {
+  claim @is_split_into(result)
+
+  if not @is_averaged { return @valid.map(reading => [reading]) }
+  @valid.group_by(reading => reading.hour).values()
+}
+
+// Every row that's used is in exactly one of these hours, and they have no other rows.
+pub spec fn Readings.is_split_into(self, hours: [List<Reading>]) -> Bool {
+  if not @is_averaged {
+    return hours.size == @valid.size and every i, rows in hours { rows == [@valid[i]] }
+  }
+
+  (every rows in hours {
+    rows.size > 0 and rows == @valid.filter(row => row.hour == rows[0].hour)
+  })
+    and (every i in 0..hours.size {
+      every j in 0..i { hours[j][0].hour != hours[i][0].hour }
+    })
+    and every row in @valid {
+      any rows in hours { rows[0].hour == row.hour }
+    }
+}
+
+// What stands for an hour on the chart: its first row's time, with the means of all its rows.
+pub fn Reading.mean(rows: [Reading], saturation: Table) -> Reading {
+  require rows.size > 0
+  claim result.is_mean_of(rows) and result.is_possible(saturation)
+
+  Reading {
+    ..rows[0],
+    indoor: Sample.mean(rows.map(row => row.indoor), saturation),
+    outdoor: Sample.mean(rows.map(row => row.outdoor), saturation),
+  }
+}
+
+pub spec fn Reading.is_mean_of(self, rows: [Reading]) -> Bool {
+  rows.size > 0
+    and self == Reading { ..rows[0], indoor: @indoor, outdoor: @outdoor }
+    and @indoor.is_mean_of(rows.map(row => row.indoor))
+    and @outdoor.is_mean_of(rows.map(row => row.outdoor))
 }

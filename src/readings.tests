@@ -1,7 +1,7 @@
-import ./fixtures { log_of, point, sea_level }
+import ./fixtures { averaged, log_of, point, sea_level }
 
-fn flaws(rows: [Str]) -> List<Text> {
-  Readings.read(log_of(rows), sea_level()).left_off.map(flaw => "{flaw}")
+fn flaws(rows: [Str], method: Method = Method {}) -> List<Text> {
+  Readings.read(log_of(rows), sea_level(), method).left_off.map(flaw => "{flaw}")
 }
 
 test "a row becomes two points on the chart" {
@@ -64,6 +64,15 @@ test "a bad row doesn't use up its hour" {
 
 test "a leap second doesn't take the next hour's place" {
   expect flaws(["2016-12-31 23:59:60,21,40,5,80", "2017-01-01 00:00,21,40,5,80"]) == []
+}
+
+test "an averaged row repeats the time only of a row that was used, and that's checked first" {
+  stamps = ["07:10Z", "07:20Z", "12:50:00.5+05:30", "13:00+05:30", "07:30Z"]
+  rows = stamps.map(stamp => "2026-01-05 {stamp},21,40,5,80").join("\n")
+  expect flaws([rows], averaged()) == [
+    `line 4: time "2026-01-05 12:50:00.5+05:30" repeats the time of line 3`,
+    `line 5: time "2026-01-05 13:00+05:30" repeats the hour of line 2`,
+  ]
 }
 
 // With only three hours, rows often compete for one.

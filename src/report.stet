@@ -12,6 +12,7 @@ pub fn summary(room: Survey) -> Text {
 
   text += "{count_line("Valid hours", room.hours.size)}\n\n"
   text += "{count_line("Condensation risk", room.wet_wall_hours())}\n"
+  if room.is_averaged { text += "{count_line("Rows used", room.rows_used())}\n" }
   text += "{count_line("Rows left off", room.left_off.size)}\n"
   for flaw in room.left_off { text += "  {flaw}\n" }
   text

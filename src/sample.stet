@@ -27,3 +27,26 @@ pub fn read_sample(log: Sheet, row: Row, place: Str, saturation: Table) -> Sampl
   humidity = log.cell(row, "{place}_rh").humidity()
   Sample { air: saturation.air_at(temperature, humidity), humidity }
 }
+
+// The sensor's own two values are averaged, and the water content follows from those.
+pub fn Sample.mean(samples: [Sample], saturation: Table) -> Sample {
+  require samples.size > 0
+  claim result.is_mean_of(samples) and result.is_possible(saturation)
+
+  temperature = samples.sum(sample => sample.air.temperature).div(samples.size, :half_up)
+  humidity = samples.sum(sample => sample.humidity).div(samples.size, :half_up)
+  Sample { air: saturation.air_at(temperature, humidity), humidity }
+}
+
+pub spec fn Sample.is_mean_of(self, samples: [Sample]) -> Bool {
+  degrees = samples.sum(sample => sample.air.temperature.units)
+  percent = samples.sum(sample => sample.humidity.units)
+  is_mean(@air.temperature.units, degrees, samples.size)
+    and is_mean(@humidity.units, percent, samples.size)
+}
+
+// To the nearest whole number, with halves away from zero.
+spec fn is_mean(mean: Int, total: Int, count: Int) -> Bool {
+  error = 2 * (mean * count - total).abs()
+  error < count or (error == count and (mean * count).abs() > total.abs())
+}

@@ -6,12 +6,19 @@ import ./sheet { Flaw }
 import ./wall { Factor, Wall }
 import ./zone { Zone }
 
-pub data Hour { reading: Reading, advice: Advice, amount: Text?, wall: Wall }
+pub data Hour {
+  rows: ProofOnly<List<Reading>>,
+  reading: Reading,  // the rows' means
+  advice: Advice,
+  amount: Text?,
+  walls: List<Wall>,  // one for each row, since the means could hide or invent condensation
+}
 
 pub type Survey {
   pub readonly saturation: Table,
   pub readonly zone: Zone,
   pub readonly wall_factor: Factor,
+  pub readonly is_averaged: Bool,
   pub readonly hours: List<Hour>,
   pub readonly left_off: List<Flaw>,
 }
@@ -22,28 +29,52 @@ pub type Survey {
     hour.advice.remedy.is_simplest(@zone, hour.reading.indoor.air, hour.reading.outdoor.air)
   }
   claim every hour in @hours {
-    hour.wall.follows_from(
-      hour.reading.indoor.air, hour.reading.outdoor.air.temperature, @wall_factor, @saturation,
-    )
+    hour.reading.is_mean_of(hour.rows) and hour.reading.is_possible(@saturation)
   }
+  claim every hour in @hours { hour.has_its_rows_walls(@wall_factor, @saturation) }
+
+spec fn Hour.has_its_rows_walls(self, factor: Factor, saturation: Table) -> Bool {
+  @walls.size == @rows.size and every i, row in @rows {
+    @walls[i].follows_from(row.indoor.air, row.outdoor.air.temperature, factor, saturation)
+  }
+}
 
 pub fn Survey.new(log: Readings, saturation: Table, zone: Zone, wall_factor: Factor) -> Survey {
-  claim result.hours.map(hour => hour.reading) == log.valid and result.left_off == log.left_off
+  proved require every reading in log.valid { reading.is_possible(saturation) }
+  claim result.is_made_from(log)
   claim identical(result.zone, zone) and identical(result.saturation, saturation)
   claim result.wall_factor == wall_factor
 
-  hours = log.valid.map(reading => {
-    (indoor, outdoor) = (reading.indoor.air, reading.outdoor.air)
-    advice = advise(zone, indoor, outdoor)
-    Hour {
-      reading,
-      advice,
-      amount: advice.amount(zone),
-      wall: Wall.between(indoor, outdoor.temperature, wall_factor, saturation),
-    }
-  })
+  hours = log.by_hour().map(rows => Hour(rows, saturation, zone, wall_factor))
+  Survey {
+    saturation,
+    zone,
+    wall_factor,
+    is_averaged: log.is_averaged,
+    hours,
+    left_off: log.left_off,
+  }
+}
 
-  Survey { saturation, zone, wall_factor, hours, left_off: log.left_off }
+pub spec fn Survey.is_made_from(self, log: Readings) -> Bool {
+  log.is_split_into(@hours.map(hour => hour.rows))
+    and (log.is_averaged or @hours.map(hour => hour.reading) == log.valid)
+    and @is_averaged == log.is_averaged
+    and @left_off == log.left_off
+}
+
+fn Hour.new(rows: List<Reading>, saturation: Table, zone: Zone, factor: Factor) -> Hour {
+  reading = Reading.mean(rows, saturation)
+  advice = advise(zone, reading.indoor.air, reading.outdoor.air)
+  walls =
+    rows.map(row => Wall.between(row.indoor.air, row.outdoor.air.temperature, factor, saturation))
+  Hour { rows: proof_only(rows), reading, advice, amount: advice.amount(zone), walls }
+}
+
+pub fn Hour.is_at_risk(self) -> Bool {
+  claim result == any wall in @walls { wall.is_wet }
+
+  @walls.any(wall => wall.is_wet)
 }
 
 // A line of the legend.
@@ -71,15 +102,21 @@ pub fn percentages(tallies: [Tally]) -> List<Share> {
   Share(100).split_by_weights(tallies.map(tally => tally.hours)) else panic("no count is negative")
 }
 
-pub fn Survey.wet_wall_hours(self) -> Int { @hours.count(hour => hour.wall.is_wet) }
+pub fn Survey.wet_wall_hours(self) -> Int { @hours.count(hour => hour.is_at_risk()) }
+
+pub fn Survey.rows_used(self) -> Int { @hours.sum(hour => hour.walls.size) }
 
 pub Hour is Shown {
   fn text(self) -> Text {
-    var text = "{@reading.time}: {@reading.indoor} indoors, {@reading.outdoor} outdoors."
+    row_count = if @walls.size > 1 { " ({@walls.size} rows)" } else { "" }
+    var text = "{@reading.time}{row_count}: {@reading.indoor} indoors, {@reading.outdoor} outdoors."
     text += " {@advice.remedy.label}"
     if @amount is some(amount) { text += ": {amount}" }
-    if @wall.is_wet {
-      text += ". Condensation risk on a wall at {@wall.surface} °C"
+
+    wet = @walls.filter(wall => wall.is_wet)
+    if wet.min_by(wall => wall.surface) is some(coldest) {
+      text += ". Condensation risk on a wall at {coldest.surface} °C"
+      if @walls.size > 1 { text += " in {wet.size} of {@walls.size} rows" }
     }
 
     text + "."

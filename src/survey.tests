@@ -1,4 +1,4 @@
-import ./fixtures { mixed_day, survey_of }
+import ./fixtures { averaged, mixed_day, survey_of }
 
 test "valid hours are counted by remedy, and wet walls apart from that" {
   survey = survey_of(mixed_day)
@@ -18,4 +18,18 @@ test "percentages add up to 100, and a remedy with no hours gets none" (counts: 
   shares = percentages(counts.map(hours => Tally { remedy: :heat, hours }))
   expect shares.sum() == if counts.any(hours => hours > 0) { 100 } else { 0 }
   for i, hours in counts { expect hours > 0 or shares[i] == 0 }
+}
+
+test "a warning gives the coldest wall that's wet, though a dry one is colder" {
+  rows: [Str] = [
+    "2026-01-05 07:00,24,95,0,80",
+    "2026-01-05 07:20,20,10,-10,80",
+    "2026-01-05 07:40,22,95,0,80",
+  ]
+  expect "{survey_of(rows, averaged()).hours[0]}".ends_with("a wall at 15.40 °C in 2 of 3 rows.")
+}
+
+test "averaging changes no hour of one row" {
+  expect survey_of(mixed_day, averaged()).hours.map(hour => "{hour}")
+    == survey_of(mixed_day).hours.map(hour => "{hour}")
 }

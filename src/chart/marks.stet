@@ -38,10 +38,10 @@ pub fn draw(frame: Frame, room: Survey) -> Html {
 
   // Hours at risk go last, so that others don't hide them. Each ring is filled and has its mark on
   // top, since hundreds of open rings would merge into a black blot.
-  for hour in room.hours.sorted_by(hour => hour.wall.is_wet) {
+  for hour in room.hours.sorted_by(hour => hour.is_at_risk()) {
     at = frame.place(hour.reading.indoor.air)
     outdoors.push(outdoor_mark(frame.place(hour.reading.outdoor.air), scale))
-    if hour.wall.is_wet { indoors.push(condensation_ring(at, scale)) }
+    if hour.is_at_risk() { indoors.push(condensation_ring(at, scale)) }
     indoors.push(remedy_mark(at, scale, hour.advice.remedy, "{hour}"))
   }
 
