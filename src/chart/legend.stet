@@ -53,6 +53,12 @@ fn counts(room: Survey) -> List<Html> {
 fn key(room: Survey) -> Html {
   (zone, curves, outdoor, mixes, wet) = (key_row(0), key_row(1), key_row(2), key_row(3), key_row(4))
   box = [(-7.0, 6.0), (7.0, 4.0), (7.0, -7.0), (-7.0, -3.0)].map(((dx, dy)) => beside(zone, dx, dy))
+  any_time: Html = if room.is_averaged {
+    note(wet + 50, "Rings are risk at any time in the hour.")
+  } else {
+    ""
+  }
+
   """
     <path d="M{left} {key_top - 32}H{right}" stroke="#d5dde4"/>
     {marks.zone_shape(box)}
@@ -65,9 +71,13 @@ fn key(room: Survey) -> Html {
     <text x="{label_x}" y="{mixes}">Mixes of indoor and outdoor air</text>
     {marks.condensation_ring(beside(wet))}
     <text x="{label_x}" y="{wet}" font-weight="bold">Condensation risk: {room.wet_wall_hours().with_noun("hour", "hours")}</text>
-    <text x="{label_x}" y="{wet + 18}" font-size="12" fill="#52606d">A cold wall (factor {room.wall_factor.text().without_trailing_zeros()}) reaches the dew</text>
-    <text x="{label_x}" y="{wet + 34}" font-size="12" fill="#52606d">point. These hours are also counted above.</text>
+    {note(wet + 18, "A cold wall (factor {room.wall_factor.text().without_trailing_zeros()}) reaches the dew")}
+    {note(wet + 34, "point. These hours are also counted above.")}{any_time}
     """
+}
+
+fn note(y: Int, text: Str) -> Html {
+  "<text x=\"{label_x}\" y=\"{y}\" font-size=\"12\" fill=\"#52606d\">{text}</text>"
 }
 
 fn key_row(index: Int) -> Int { key_top + index * key_height }

@@ -18,13 +18,14 @@ pub fn draw(room: Survey, title: Str) -> Text {
   plot = Frame.around(points, room.saturation)
   (left_off, list_height) = legend.left_off(room, chart_height)
   height = chart_height + list_height
+  mark_meaning = if room.is_averaged { "an hourly mean" } else { "an hour" }
 
   svg: Html = """
     <svg xmlns="http://www.w3.org/2000/svg" width="{width}" height="{height}" viewBox="0 0 {width} {height}"
       font-family="Helvetica, Arial, sans-serif" font-size="13" fill="#1f2933">
     <rect width="{width}" height="{height}" fill="#fff"/>
     <text x="{left}" y="48" font-size="24" font-weight="bold">{title}</text>
-    <text x="{left}" y="72" font-size="14" fill="#52606d">Each colored mark is an hour indoors, sorted by the simplest way to make it comfortable.</text>
+    <text x="{left}" y="72" font-size="14" fill="#52606d">Each colored mark is {mark_meaning} indoors, sorted by the simplest way to make it comfortable.</text>
     {paper.draw(plot, room.saturation)}
     {marks.draw(plot, room)}
     {legend.draw(room)}

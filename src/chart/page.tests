@@ -1,4 +1,4 @@
-import ../fixtures { mixed_day, survey_of }
+import ../fixtures { averaged, mixed_day, survey_of }
 import ./svg_reader { Svg }
 
 // What's in the group with this id.
@@ -107,4 +107,10 @@ test "rows that were left off are listed under the chart" {
   lines = texts(group(draw(survey_of(["x"; 13]), "Den"), "left-off"))
   expect lines[10..]
     == ["line 11: expected 5 cells, but found 1", "and 3 more, in the printed report"]
+}
+
+test "only an averaged chart says that marks are means, and rings are risk at any time" {
+  phrase = each("mark is an hourly mean", "Rings are risk at any time in the hour")
+  expect draw(survey_of(mixed_day, averaged()), "Den").contains(phrase)
+  expect not draw(survey_of(mixed_day), "Den").contains(phrase)
 }

@@ -3,7 +3,8 @@
 import colors
 import ../air { Air, Humidity }
 import ../fixtures {
-  cases, log_of, notched_zone, point, room_with_every_case, sea_level, survey_of, usual_zone,
+  averaged, cases, log_of, notched_zone, point, room_with_every_case, sea_level, survey_of,
+  usual_zone,
 }
 import ../readings { Readings }
 import ../survey { Survey }
@@ -165,6 +166,25 @@ test "just the wet hours have rings, which are under their marks and counted in 
 
   expect svg.find("hours", "circle").size == 8
   expect svg.find("key", "text").any(line => line.text == "Condensation risk: 8 hours")
+}
+
+test "an averaged hour has one mark, at its means, with one ring for all its wet rows" {
+  rows: [Str] = [
+    "2026-01-05 07:40,20,90,0,80",
+    "2026-01-05 07:00,24,90,4,60",
+    "2026-01-05 07:20,22,0,2,70",
+  ]
+  svg = picture_of(survey_of(rows, averaged()))
+  axes = Axes.read(svg)
+  for shape in ["path", "circle"] {
+    expect axes.show(svg.find("hours", shape).map(center), [sea_level().air_at(22, 60)])
+  }
+
+  expect axes.show(svg.find("outdoor", "circle").map(center), [sea_level().air_at(2, 70)])
+
+  tooltip = svg.find("hours", "path")[0].text
+  expect tooltip.starts_with("2026-01-05 07:40 (3 rows): 22 °C and 60% indoors")
+  expect tooltip.ends_with("Condensation risk on a wall at 14.00 °C in 2 of 3 rows.")
 }
 
 test "the zone that's drawn is the one that was judged, closed and within the axes" {
