@@ -3,6 +3,7 @@ import ./air { Air, Temperature, Water }
 import ./readings { Method, Readings }
 import ./saturation { Table }
 import ./survey { Survey }
+import ./weather { Weather }
 import ./zone { Zone }
 
 pub fn point(temperature: Temperature, water: Water) -> Air { Air { temperature, water } }
@@ -43,6 +44,10 @@ pub fn notched_zone() -> Zone {
 
 pub fn log_of(rows: [Str]) -> Text {
   "time,indoor_c,indoor_rh,outdoor_c,outdoor_rh\n{rows.join("\n")}\n"
+}
+
+pub fn weather_of(rows: [Str]) -> Weather {
+  Weather.read("time,outdoor_c,outdoor_rh\n{rows.join("\n")}\n", sea_level())
 }
 
 pub fn survey_of(rows: [Str], method: Method = Method {}) -> Survey {

@@ -1,0 +1,106 @@
+// Outdoor readings from a file of their own, and which of them goes with a moment indoors.
+import ./sample { Sample, read_sample }
+import ./saturation { Table }
+import ./sheet { Flaw, Row, Sheet, lines_below_header }
+import ./stamp { read_stamp }
+
+const columns: [Str] = ["time", "outdoor_c", "outdoor_rh"]
+const max_gap_seconds = 3600
+
+pub data Observation { line: Int, second: Int, outdoor: Sample }
+
+pub type Weather { pub readonly valid: List<Observation>, pub readonly left_off: List<Flaw> }
+  claim @valid.strictly_sorted((a, b) => a.second < b.second)
+
+pub spec fn Weather.is_possible(self, saturation: Table) -> Bool {
+  every kept in @valid { kept.outdoor.is_possible(saturation) }
+}
+
+// Each of these lines is either valid or listed, once, and no other line is.
+spec fn Weather.accounts_for(self, lines: [Int]) -> Bool {
+  is_permutation(@valid.map(kept => kept.line) + @left_off.map(flaw => flaw.line), lines)
+}
+
+// Every observation is what its row says, and a good row is only left off if one has its second.
+spec fn are_read_from(valid: [Observation], log: Sheet, rows: [Row], saturation: Table) -> Bool {
+  (every kept in valid {
+    any row in rows { observation_in(log, row, saturation) == kept }
+  })
+    and every row in rows {
+      if observation_in(log, row, saturation) is some(good) {
+        any kept in valid { kept.second == good.second }
+      }
+    }
+}
+
+spec fn observation_in(log: Sheet, row: Row, saturation: Table) -> Observation? {
+  read_row(log, row, saturation) catch _ { return none }
+}
+
+// Fails only for a bad header.
+pub fn Weather.read(file: [u8], saturation: Table) -> Weather {
+  claim if succeeds { result.accounts_for(lines_below_header(file)) }
+  claim if succeeds { result.is_possible(saturation) }
+  claim if Sheet.read(file, columns) returns log {
+    succeeds and are_read_from(result.valid, log, log.rows, saturation)
+  }
+
+  log = Sheet.read(file, columns)
+  var valid = List<Observation>(), left_off = List<Flaw>(), line_at = Map<Int, Int>()
+  for row in log.rows {
+    valid.push(read_new_row(log, row, saturation, edit line_at)) catch flaw { left_off.push(flaw) }
+  }
+
+  valid.sort_by_int(kept => kept.second)
+  Weather { valid, left_off }
+}
+
+// The first valid row at each second is kept, and is noted in `line_at`.
+fn read_new_row(
+  log: Sheet,
+  row: Row,
+  saturation: Table,
+  edit line_at: Map<Int, Int>,
+) -> Observation {
+  observation = read_row(log, row, saturation)
+  if line_at.get(observation.second) is some(line) {
+    fail log.cell(row, "time").flaw("repeats the time of line {line}")
+  }
+
+  line_at[observation.second] = row.line
+  observation
+}
+
+fn read_row(log: Sheet, row: Row, saturation: Table) -> Observation {
+  claim if succeeds {
+    result.outdoor.is_possible(saturation) and result.line == row.line
+  }
+
+  claim if fails Flaw(flaw) { flaw.line == row.line }
+
+  second = read_stamp(log.cell(row, "time")).second
+  Observation { line: row.line, second, outdoor: read_sample(log, row, "outdoor", saturation) }
+}
+
+// It's within an hour, and every other valid one is further away, or as far away and later.
+pub spec fn Weather.is_nearest(self, chosen: Observation, second: Int) -> Bool {
+  gap = (chosen.second - second).abs()
+  gap <= 3600 and every other in @valid {
+    other_gap = (other.second - second).abs()
+    gap < other_gap or (gap == other_gap and chosen.second <= other.second)
+  }
+}
+
+pub fn Weather.nearest(self, second: Int) -> Observation? {
+  claim if result is some(chosen) { @valid.has(chosen) and @is_nearest(chosen, second) }
+  claim if result is none {
+    every other in @valid { (other.second - second).abs() > 3600 }
+  }
+
+  next = @valid.partition_point(kept => kept.second < second)
+  neighbors = @valid[max(next - 1, 0)..min(next + 1, @valid.size)]
+
+  // In a tie, `min_by` gives the first, which is the earlier.
+  closest = try neighbors.min_by(kept => (kept.second - second).abs())
+  if (closest.second - second).abs() <= max_gap_seconds { closest } else { none }
+}
