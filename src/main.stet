@@ -5,9 +5,11 @@ import system
 import ./chart/page
 import ./readings { Method, Readings }
 import ./report
+import ./saturation { Table }
 import ./setup
 import ./survey { Survey }
 import ./wall
+import ./weather { Weather }
 
 // Draws a room's readings on a psychrometric chart, and sorts its hours by their simplest remedy.
 data Options {
@@ -17,13 +19,14 @@ data Options {
   out: cli.File,  // where to save the chart, as SVG
   title: Text = "Room air comfort",  // the chart's heading
   wall_factor: wall.Factor = 0.7,  // how warm the coldest wall is, from outdoors to indoors
+  outdoor: cli.File?,  // CSV with time, outdoor_c and outdoor_rh, in place of those in READINGS
   average: Bool,  // use the mean of all the rows in each hour, and not just the first
   list: Bool,  // also print every hour, sorted by remedy
 }
 
 Options is cli.Cli { readings as "READINGS", out as "-o --out" }
 
-// The chart is only saved to a file that's been found to be none of the three inputs.
+// The chart is only saved to a file that's been found to be none of the inputs.
 claim never uses files except [files.read, io.save_or_print]
 
 claim before io.save_or_print(target, _) {
@@ -31,6 +34,7 @@ claim before io.save_or_print(target, _) {
     io.is_same_file(options.readings.path(), out) returned false
       and io.is_same_file(options.saturation.path(), out) returned false
       and io.is_same_file(options.comfort.path(), out) returned false
+      and if options.outdoor is some(file) { io.is_same_file(file.path(), out) returned false }
   }
 }
 
@@ -46,11 +50,24 @@ fn read_input(file: cli.File) -> List<u8> {
   }
 }
 
+fn read_weather(file: cli.File, saturation: Table) -> Weather {
+  contents = read_input(file)
+  Weather.read(contents, saturation) catch e { fail bad_input(file, "{e}") }
+}
+
 fn read_survey(options: Options) -> Survey {
   claim if succeeds { result.wall_factor == options.wall_factor }
   claim if succeeds { result.is_averaged == options.average }
   claim if succeeds {
     any Readings.read(_, _, _) returned log { result.is_made_from(log) }
+  }
+
+  // The log is read with the outdoor file's weather, exactly when there is such a file.
+  claim before Readings.read(_, _, method) { (method.weather is none) == (options.outdoor is none) }
+  claim before Readings.read(_, _, method) {
+    if method.weather is some(used) {
+      any Weather.read(_, _) returned given { identical(used, given) }
+    }
   }
 
   // The hours are placed and judged by the table and the zone that were read.
@@ -73,7 +90,8 @@ fn read_survey(options: Options) -> Survey {
   zone_file = read_input(options.comfort)
   zone = setup.read_zone(zone_file, saturation) catch e { fail bad_input(options.comfort, "{e}") }
   log_file = read_input(options.readings)
-  method = Method { is_averaged: options.average }
+  weather = options.outdoor.map(file => read_weather(file, saturation))
+  method = Method { is_averaged: options.average, weather }
   log = Readings.read(log_file, saturation, method) catch e {
     fail bad_input(options.readings, "{e}")
   }
@@ -81,13 +99,18 @@ fn read_survey(options: Options) -> Survey {
   Survey(log, saturation, zone, options.wall_factor)
 }
 
+fn refuse_to_overwrite(input: cli.File, out: cli.File) {
+  if io.is_same_file(input.path(), out.path()) {
+    fail bad_input(input, "the chart would overwrite this input")
+  }
+}
+
 fn save_chart(options: Options, svg: Str) {
   for input in [options.readings, options.saturation, options.comfort] {
-    if io.is_same_file(input.path(), options.out.path()) {
-      fail bad_input(input, "the chart would overwrite this input")
-    }
+    refuse_to_overwrite(input, options.out)
   }
 
+  if options.outdoor is some(input) { refuse_to_overwrite(input, options.out) }
   io.save_or_print(options.out.path(), add => add(svg))
 }
 

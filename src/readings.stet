@@ -4,6 +4,7 @@ import ./saturation { Table }
 import ./sheet { Flaw, Row, Sheet, lines_below_header }
 import ./stamp { read_stamp }
 import ./timeline { Timeline, overlap }
+import ./weather { Weather }
 
 pub data Reading {
   line: Int,
@@ -14,17 +15,44 @@ pub data Reading {
   outdoor: Sample,
 }
 
-// `valid` has the rows that are used. They only share an hour if `is_averaged`.
-pub data Readings { valid: List<Reading>, left_off: List<Flaw>, is_averaged: Bool = false }
+pub data Readings {
+  valid: List<Reading>,  // the rows that are used, which only share an hour if they're averaged
+  left_off: List<Flaw>,
+  is_averaged: Bool = false,
+  outdoor_left_off: List<Flaw>? = none,  // none if there's no outdoor file
+}
 
-// How a log is to be read.
-pub data Method { is_averaged: Bool = false }
+// How a log is to be read. If there's `weather`, the log's own outdoor columns are ignored.
+pub data Method { is_averaged: Bool = false, weather: Weather? = none }
+
+spec fn Method.is_possible(self, saturation: Table) -> Bool {
+  if @weather is some(given) { given.is_possible(saturation) } else { true }
+}
 
 pub spec fn Reading.is_possible(self, saturation: Table) -> Bool {
   @indoor.is_possible(saturation) and @outdoor.is_possible(saturation)
 }
 
-const columns: [Str] = ["time", "indoor_c", "indoor_rh", "outdoor_c", "outdoor_rh"]
+pub spec fn Reading.has_nearest(self, given: Weather) -> Bool {
+  any chosen in given.valid {
+    chosen.outdoor == @outdoor and given.is_nearest(chosen, @second)
+  }
+}
+
+const indoor_columns: [Str] = ["time", "indoor_c", "indoor_rh"]
+const all_columns: [Str] = ["time", "indoor_c", "indoor_rh", "outdoor_c", "outdoor_rh"]
+
+fn Method.columns(self) -> [Str] {
+  if @weather is none { all_columns } else { indoor_columns }
+}
+
+pub spec fn Readings.follows(self, method: Method) -> Bool {
+  @is_averaged == method.is_averaged and match method.weather {
+    none => @outdoor_left_off is none
+    some(given) => @outdoor_left_off == given.left_off
+      and every reading in @valid { reading.has_nearest(given) }
+  }
+}
 
 // Each of these lines is either used or listed, once, and no other line is.
 spec fn Readings.accounts_for(self, lines: [Int]) -> Bool {
@@ -53,40 +81,42 @@ spec fn are_read_from(
   method: Method,
 ) -> Bool {
   (every reading in readings {
-    any row in rows { reading_in(log, row, saturation) == reading }
+    any row in rows { reading_in(log, row, saturation, method) == reading }
   })
     and every row in rows {
-      if reading_in(log, row, saturation) is some(good) {
+      if reading_in(log, row, saturation, method) is some(good) {
         any kept in readings { clash(kept, good, method.is_averaged) }
       }
     }
 }
 
-spec fn reading_in(log: Sheet, row: Row, saturation: Table) -> Reading? {
-  read_row(log, row, saturation) catch _ { return none }
+spec fn reading_in(log: Sheet, row: Row, saturation: Table, method: Method) -> Reading? {
+  read_row(log, row, saturation, method) catch _ { return none }
 }
 
 // Fails only for a bad header.
 pub fn Readings.read(file: [u8], saturation: Table, method: Method = Method {}) -> Readings {
+  proved require method.is_possible(saturation)
   claim if succeeds { result.accounts_for(lines_below_header(file)) }
   claim if succeeds {
     every reading in result.valid { reading.is_possible(saturation) }
   }
 
-  claim if succeeds { result.is_averaged == method.is_averaged }
+  claim if succeeds { result.follows(method) }
   claim if succeeds { has_no_clash(result.valid, method.is_averaged) }
-  claim if Sheet.read(file, columns) returns log {
+  claim if Sheet.read(file, method.columns()) returns log {
     succeeds and are_read_from(result.valid, log, log.rows, saturation, method)
   }
 
-  sift(Sheet.read(file, columns), saturation, method)
+  sift(Sheet.read(file, method.columns()), saturation, method)
 }
 
 fn sift(log: Sheet, saturation: Table, method: Method) -> Readings {
+  proved require method.is_possible(saturation)
   claim result.valid.size + result.left_off.size == log.rows.size
   claim result.accounts_for(log.rows.map(row => row.line))
   claim every reading in result.valid { reading.is_possible(saturation) }
-  claim result.is_averaged == method.is_averaged
+  claim result.follows(method)
   claim has_no_clash(result.valid, method.is_averaged)
   claim are_read_from(result.valid, log, log.rows, saturation, method)
 
@@ -121,7 +151,8 @@ fn sift(log: Sheet, saturation: Table, method: Method) -> Readings {
     }
   }
 
-  Readings { valid, left_off, is_averaged: method.is_averaged }
+  outdoor_left_off = method.weather?.left_off
+  Readings { valid, left_off, is_averaged: method.is_averaged, outdoor_left_off }
 }
 
 // Fails for a row that repeats one already used. `taken` notes each hour's first row, and `line_at`
@@ -134,7 +165,7 @@ fn read_new_row(
   edit taken: Timeline,
   edit line_at: Map<Int, Int>,
 ) -> Reading {
-  reading = read_row(log, row, saturation)
+  reading = read_row(log, row, saturation, method)
   if method.is_averaged and line_at.get(reading.second) is some(line) {
     fail log.cell(row, "time").flaw("repeats the time of line {line}")
   }
@@ -149,14 +180,21 @@ fn read_new_row(
   reading
 }
 
-fn read_row(log: Sheet, row: Row, saturation: Table) -> Reading {
-  claim if succeeds { result.is_possible(saturation) and result.line == row.line }
+fn read_row(log: Sheet, row: Row, saturation: Table, method: Method) -> Reading {
+  claim if succeeds and method.is_possible(saturation) { result.is_possible(saturation) }
+  claim if succeeds and method.weather is some(given) { result.has_nearest(given) }
+  claim if succeeds { result.line == row.line }
   claim if fails Flaw(flaw) { flaw.line == row.line }
 
   time = log.cell(row, "time")
   when = read_stamp(time)
   indoor = read_sample(log, row, "indoor", saturation)
-  outdoor = read_sample(log, row, "outdoor", saturation)
+  outdoor = match method.weather {
+    none => read_sample(log, row, "outdoor", saturation)
+    some(given) => given.nearest(when.second)?.outdoor
+      else fail time.flaw("has no outdoor reading within an hour")
+  }
+
   Reading { line: row.line, second: when.second, hour: when.hour, time: time.text, indoor, outdoor }
 }
 

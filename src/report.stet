@@ -1,4 +1,5 @@
 // The survey as plain text.
+import ./sheet { Flaw }
 import ./survey { Survey, percentages }
 
 // The legend's counts, and every row that was left off.
@@ -13,8 +14,14 @@ pub fn summary(room: Survey) -> Text {
   text += "{count_line("Valid hours", room.hours.size)}\n\n"
   text += "{count_line("Condensation risk", room.wet_wall_hours())}\n"
   if room.is_averaged { text += "{count_line("Rows used", room.rows_used())}\n" }
-  text += "{count_line("Rows left off", room.left_off.size)}\n"
-  for flaw in room.left_off { text += "  {flaw}\n" }
+  text += flaw_list("Rows left off", room.left_off)
+  if room.outdoor_left_off is some(flaws) { text += flaw_list("Outdoor left off", flaws) }
+  text
+}
+
+fn flaw_list(label: Str, flaws: [Flaw]) -> Text {
+  var text = "{count_line(label, flaws.size)}\n"
+  for flaw in flaws { text += "  {flaw}\n" }
   text
 }
 

@@ -21,6 +21,7 @@ pub type Survey {
   pub readonly is_averaged: Bool,
   pub readonly hours: List<Hour>,
   pub readonly left_off: List<Flaw>,
+  pub readonly outdoor_left_off: List<Flaw>?,  // none if there's no outdoor file
 }
   claim every hour in @hours {
     hour.advice.is_sound(@zone, hour.reading.indoor.air, hour.reading.outdoor.air)
@@ -53,6 +54,7 @@ pub fn Survey.new(log: Readings, saturation: Table, zone: Zone, wall_factor: Fac
     is_averaged: log.is_averaged,
     hours,
     left_off: log.left_off,
+    outdoor_left_off: log.outdoor_left_off,
   }
 }
 
@@ -61,6 +63,7 @@ pub spec fn Survey.is_made_from(self, log: Readings) -> Bool {
     and (log.is_averaged or @hours.map(hour => hour.reading) == log.valid)
     and @is_averaged == log.is_averaged
     and @left_off == log.left_off
+    and @outdoor_left_off == log.outdoor_left_off
 }
 
 fn Hour.new(rows: List<Reading>, saturation: Table, zone: Zone, factor: Factor) -> Hour {
