@@ -1,5 +1,6 @@
 // The words around the plot: the counts and the key beside it, and the rows left off below it.
 import markup { Html }
+import ../sheet { Flaw }
 import ../survey { Survey, percentages }
 import ./frame { Pixel }
 import ./marks
@@ -91,24 +92,31 @@ fn heading(x: Int, y: Int, text: Str) -> Html {
   "<text x='{x}' y='{y}' font-size='15' font-weight='bold'>{text}</text>\n"
 }
 
-// Returns the list, and the height that it adds to the page.
+// Returns the lists, and the height that they add to the page.
 pub fn left_off(room: Survey, top: Int) -> (Html, Int) {
-  count = room.left_off.size
+  (own, height) = flaw_list(room.left_off, "left-off", "row", top)
+  flaws = room.outdoor_left_off else return (own, height)
+  (outdoor, outdoor_height) = flaw_list(flaws, "outdoor-left-off", "outdoor row", top + height)
+  ("{own}{outdoor}", height + outdoor_height)
+}
+
+fn flaw_list(flaws: [Flaw], id: Str, noun: Str, top: Int) -> (Html, Int) {
+  count = flaws.size
   if count == 0 { return ("", 0) }
 
-  var lines = room.left_off.first_items(max_flaws).map(flaw => "{flaw}")
+  var lines = flaws.first_items(max_flaws).map(flaw => "{flaw}")
   if count > max_flaws {
     lines.push("and {(count - max_flaws).with_commas()} more, in the printed report")
   }
 
   var y = top + flaw_height
   var rows: List<Html> = [
-    heading(frame.left, y - 4, "{count.with_noun("row", "rows")} left off the chart"),
+    heading(frame.left, y - 4, "{count.with_noun(noun, "{noun}s")} left off the chart"),
   ]
   for line in lines {
     y += flaw_height
     rows.push("<text x='{frame.left}' y='{y}' fill='#52606d'>{line}</text>\n")
   }
 
-  ("<g id='left-off'>{rows}</g>", y + 2 * flaw_height - top)
+  ("<g id='{id}'>{rows}</g>", y + 2 * flaw_height - top)
 }

@@ -1,4 +1,5 @@
-import ../fixtures { averaged, mixed_day, survey_of }
+import ../fixtures { averaged, mixed_day, survey_of, weather_of }
+import ../readings { Method }
 import ./svg_reader { Svg }
 
 // What's in the group with this id.
@@ -113,4 +114,23 @@ test "only an averaged chart says that marks are means, and rings are risk at an
   phrase = each("mark is an hourly mean", "Rings are risk at any time in the hour")
   expect draw(survey_of(mixed_day, averaged()), "Den").contains(phrase)
   expect not draw(survey_of(mixed_day), "Den").contains(phrase)
+}
+
+test "the first ten outdoor rows left off have their own heading, below any of the room's" {
+  method = Method { weather: weather_of(["x"; 12]) }
+  svg = Svg.read(draw(survey_of([each("", "x")], method), "Den"))
+  lines = svg.find("outdoor-left-off", "text")
+  expect lines[0].text == "12 outdoor rows left off the chart"
+  expect lines[10..].map(line => line.text)
+    == ["line 11: expected 3 cells, but found 1", "and 2 more, in the printed report"]
+
+  levels = (svg.find("left-off", "text") + lines).map(line => line.number("y"))
+    + [svg.elements[0].number("height")]
+  for i in 1..levels.size { expect levels[i] - levels[i - 1] >= 18.0 }
+}
+
+test "an outdoor row that no room row takes leaves no trace in the picture" {
+  method = Method { weather: weather_of(["2026-01-05 00:10,2,80", "2026-01-05 00:20,-20,80"]) }
+  expect draw(survey_of(["2026-01-05 00:00,17,50,,"], method), "Den")
+    == draw(survey_of(["2026-01-05 00:00,17,50,2,80"]), "Den")
 }
