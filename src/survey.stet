@@ -46,6 +46,13 @@ pub fn Survey.new(log: Readings, saturation: Table, zone: Zone, wall_factor: Fac
   claim identical(result.zone, zone) and identical(result.saturation, saturation)
   claim result.wall_factor == wall_factor
 
+  // Averaging never hides or invents condensation.
+  claim every hour in result.hours {
+    hour.is_at_risk() == any row in hour.rows {
+      Wall.between(row.indoor.air, row.outdoor.air.temperature, wall_factor, saturation).is_wet
+    }
+  }
+
   hours = log.by_hour().map(rows => Hour(rows, saturation, zone, wall_factor))
   Survey {
     saturation,

@@ -45,9 +45,34 @@ pub fn Weather.read(file: [u8], saturation: Table) -> Weather {
     succeeds and are_read_from(result.valid, log, log.rows, saturation)
   }
 
-  log = Sheet.read(file, columns)
+  sift(Sheet.read(file, columns), saturation)
+}
+
+fn sift(log: Sheet, saturation: Table) -> Weather {
+  claim result.accounts_for(log.rows.map(row => row.line))
+  claim result.is_possible(saturation)
+  claim are_read_from(result.valid, log, log.rows, saturation)
+
   var valid = List<Observation>(), left_off = List<Flaw>(), line_at = Map<Int, Int>()
-  for row in log.rows {
+  for at, row in log.rows {
+    // Each row so far is valid or is listed.
+    invariant is_permutation(
+      valid.map(kept => kept.line) + left_off.map(flaw => flaw.line),
+      log.rows[..at].map(done => done.line),
+    )
+
+    // `line_at` has just the seconds that were kept, so none is kept twice.
+    invariant every kept in valid { line_at.has(kept.second) }
+    invariant every second, _ in line_at {
+      any kept in valid { kept.second == second }
+    }
+
+    invariant valid.all_distinct(kept => kept.second)
+
+    // No good row so far was left off without cause.
+    invariant are_read_from(valid, log, log.rows[..at], saturation)
+    invariant every kept in valid { kept.outdoor.is_possible(saturation) }
+
     valid.push(read_new_row(log, row, saturation, edit line_at)) catch flaw { left_off.push(flaw) }
   }
 
