@@ -38,7 +38,10 @@ pub fn draw(frame: Frame, room: Survey) -> Html {
 
   // Hours at risk go last, so that others don't hide them. Each ring is filled and has its mark on
   // top, since hundreds of open rings would merge into a black blot.
-  for hour in room.hours.sorted_by(hour => hour.is_at_risk()) {
+  var order = List.filled_by(room.hours.size, i => i)  // Sorting the hours would copy them.
+  order.sort_by_int(i => if room.hours[i].is_at_risk() { 1 } else { 0 })
+  for i in order {
+    hour = room.hours[i]
     at = frame.place(hour.reading.indoor.air)
     outdoors.push(outdoor_mark(frame.place(hour.reading.outdoor.air), scale))
     if hour.is_at_risk() { indoors.push(condensation_ring(at, scale)) }
