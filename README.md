@@ -13,13 +13,35 @@ hour. The example's log is made up: five days of each season, with four bad rows
 
 With `-o /dev/stdout`, the chart is printed and the report goes to standard error.
 
+## Logs as sensors write them
+These two options work alone or together:
+
+    tmp/airchart examples/bathroom.csv --average --outdoor examples/weather.csv \
+      --saturation examples/saturation.csv --comfort examples/comfort.csv -o tmp/bathroom.svg
+
+That's a made-up day with two showers, logged every ten minutes, and weather for every half hour.
+
+`--average` uses all of an hour's valid rows, where otherwise only the first counts. The mark and the
+remedy come from their means. Condensation is judged row by row, so an hour gets a ring if any of its
+rows is at risk. A row at the same second as one already used is listed and left off.
+
+`--outdoor FILE` takes the weather from its own file, and the room log's outdoor columns are then
+optional and ignored. Each room row takes the valid outdoor row nearest in time, or the earlier in a
+tie. If there's none within an hour, it's left off. FILE's bad and repeated rows have their own list.
+
+**Don't pair local times that have no offset with times that have one.** A time with no offset counts
+as UTC. If a logger in Paris writes `07:00` and the weather has `07:00+01:00` or `06:00Z`, the room
+gets the wrong hour's weather, and nothing warns you. Give offsets in both files, or keep both on the
+same clock with none.
+
 ## Inputs
 Each is a comma-separated file with a header. Columns may be in any order. Others are ignored, as
 long as each line is valid CSV in UTF-8.
 
 | File | Columns | Rows |
 |-|-|-|
-| readings | `time`, `indoor_c`, `indoor_rh`, `outdoor_c`, `outdoor_rh` | One for each hour, such as `2026-01-31 14:00,20.5,45,-2,80`. A time may have seconds and an offset. |
+| readings | `time`, `indoor_c`, `indoor_rh`, `outdoor_c`, `outdoor_rh` | One for each hour, or any number with `--average`, such as `2026-01-31 14:00,20.5,45,-2,80`. A time may have seconds and an offset. |
+| `--outdoor` | `time`, `outdoor_c`, `outdoor_rh` | In any order, and at any spacing. This file is optional. |
 | `--saturation` | `temp_c`, `g_per_kg` | The most water that a kilogram of dry air holds. The example is for sea level. |
 | `--comfort` | `temp_c`, and `rh` or `g_per_kg` | The polygon's corners, in order. It may be concave. |
 
@@ -38,12 +60,23 @@ input that can't be used, and 3 if the output couldn't be written.
 
 ## What's proved
 **The log**
-- Each line below the header that isn't blank is either a valid hour or left off under its own line
-  number, and never both. A line with a digit or an ASCII letter is never taken for blank.
-- No two valid hours overlap, and a row that can be read is only left off if its hour overlaps one.
-- No valid hour has a humidity outside 0 to 100%, or a temperature outside the table.
+- Each line below the header that isn't blank is either used in exactly one hour or left off under
+  its own line number, and never both. A line with a digit or an ASCII letter is never taken for
+  blank.
+- No two valid hours overlap. A row that can be read, and has weather, is only left off if its hour
+  overlaps one. With `--average`, it has to overlap only in part, or repeat a used row's second, and
+  no second is used twice.
+- An hour's temperatures and humidities are the means of just its own used rows, to the nearest 0.01,
+  with halves away from zero. Without `--average`, it has one row.
+- No used row or valid hour has a humidity outside 0 to 100%, or a temperature outside the table.
 - Air's capacity is on the straight line between the table's rows, and a reading's water content is
   what its humidity amounts to, both within 0.001 g/kg.
+
+**The outdoor file**
+- Each line below the header that isn't blank is either valid or listed, and never both. No two valid
+  rows share a second, and a row that can be read is only listed if a valid one has its second.
+- Each room row that's used has the weather of the nearest valid outdoor row, or the earlier in a tie,
+  and that's at most 3,600 seconds away. The search only finds nothing if no row is that near.
 
 **The zone**
 - Every hour is judged by the zone and the table that were read.
@@ -60,24 +93,29 @@ input that can't be used, and 3 if the output couldn't be written.
 - If both the room and the outdoors are wetter than the whole zone, the remedy includes drying.
 
 **Walls**
-- Each hour's wall follows the formula above, to the nearest 0.01 °C, from that hour's own readings
+- Each row's wall follows the formula above, to the nearest 0.01 °C, from that row's own readings
   and `--wall-factor`. It's never colder or warmer than both the room and the outdoors.
-- An hour is at risk exactly when its wall is at or below the dew point that the table gives its
+- A row is at risk exactly when its wall is at or below the dew point that the table gives its
   air. Colder weather, a colder room or more water in the air never takes a warning away.
+- An hour is at risk exactly when one of its rows is, whatever the means are.
 
 These proofs start from the cells' values once they're rounded, and end at the verdicts and the
 counts. They're about runs that finish, and don't rule out a crash.
 
 ## What's checked on every run
-The command asks the system whether the chart's file is one of the three inputs. It's proved that
-no file is saved unless all three answers were no. Another program could still swap the files in
-between.
+The command asks the system whether the chart's file is one of the inputs, including any outdoor
+file. It's proved that no file is saved unless every answer was no. Another program could still swap
+the files in between.
 
 ## What's only tested
 - Splitting a line into cells, reading numbers and times from them, and so which rows can be read
-  and which share an hour. Also that the first of those is kept, and that blank lines are skipped.
-- That the table and the corners are those in their files, and that a zone is refused if it leaves
-  the table or reaches above 100% humidity.
+  and which share an hour or a second. Also that the first of those is kept, and that blank lines
+  are skipped.
+- Against a plain model of both options: the reason given for each row left off, that a row with
+  weather near it isn't refused for lack of any, the order of averaged hours, the count of rows used,
+  and the wall and the counts in a warning.
+- That the table, the corners and the weather come from the files named for them, and that a zone is
+  refused if it leaves the table or reaches above 100% humidity.
 - The physical constant in the humidity conversion, against a printed chart.
 - Which of several changes is smallest, and the amounts, against a brute-force model on a small
   grid. Doing just what an amount says ends in the zone, unless it says "almost".
