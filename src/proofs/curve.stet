@@ -29,9 +29,9 @@ proof fn stretches_never_fall(saturation: Table, i: Int, j: Int, a: Air, b: Air)
 
   // On different stretches, a is no wetter than the next row, and b is no drier than the previous.
   if i < j { rows_rise(saturation, i, j - 1) }
-  if j < i { rows_rise(saturation, j, i - 1) }
-  line_stays_between(rows[i - 1], rows[i], a)
-  line_stays_between(rows[j - 1], rows[j], b)  // The same goes for b's stretch.
+  if j < i { rows_rise(saturation, j, i - 1) }  // This rules out the other order.
+  line_stays_between(rows[i - 1], rows[i], a)   // So a is between its stretch's ends.
+  line_stays_between(rows[j - 1], rows[j], b)   // The same goes for b's stretch.
 }
 
 proof fn rows_rise(saturation: Table, i: Int, j: Int) {
