@@ -1,7 +1,11 @@
 # Notes
 
 ## Open questions
-None.
+- What should an hour be told if the damper's next setting takes its air right through the comfort
+  zone? A room at 27 °C needs 3.8% of air at 0 °C to reach 26 °C, but 50% leaves it at 13.5 °C. The
+  ticket for `--damper-step` says to round up, which would break rule 3, and "almost 50%" would
+  break rule 8. So for now it gets a higher setting if one works, and otherwise a remedy without
+  airing. This means that the option can change the legend's counts.
 
 ## Rules that must always hold
 1. Every valid hour is counted once, under comfort or one remedy, so the legend adds up.
@@ -15,6 +19,7 @@ None.
 6. The chart never overwrites one of my input files.
 7. With `--outdoor`, each row used is judged by the nearest valid weather, never more than an hour
    away.
+8. With `--damper-step`, every share of outdoor air that I'm given is one of the damper's settings.
 
 ## Other rules
 **Rows and hours**
@@ -52,10 +57,12 @@ None.
 - Airing is simplest, then one change, then a pair. Of several single changes, it's the smallest,
   measured against the zone's own width and height. So a damp room just too cold for the zone may be
   told to heat by 5 °C, and not to heat and dry.
-- Even a narrow range of mixes counts as airing. So a slightly dry room may be told to let in a few
-  percent of winter air, though more than that would overshoot.
+- Without `--damper-step`, even a narrow range of mixes counts as airing. So a slightly dry room may
+  be told to let in a few percent of winter air, though more than that would overshoot.
 - An amount is rounded up to 0.01 °C, 0.001 g/kg or 0.1% of outdoor air, so that it's enough. If that
   much would go right through a tip of the zone, it says so, as in "almost 33.4% outdoor air".
+- With `--damper-step`, a share is instead the lowest setting whose mix is in the zone, and never
+  says "almost". If there's no such setting, the hour is judged as if no mix were in the zone.
 - A wall's temperature is estimated from the indoor and outdoor temperatures.
 - Condensation risk is counted apart from the remedies, so a comfortable hour can have it too.
 
