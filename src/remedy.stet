@@ -1,5 +1,6 @@
 // Chooses the simplest way to bring a room's air into the comfort zone.
 import ./air { Air }
+import ./damper { Damper }
 import ./geometry { Mix, Segment, is_between }
 import ./zone { Bounds, Zone }
 
@@ -22,7 +23,7 @@ pub table Remedy    | label: Str           | warms: Int | wets: Int {
 // `outcome` is the room's air once the remedy has been applied.
 pub data Advice { remedy: Remedy, outcome: Mix }
 
-pub fn advise(zone: Zone, indoor: Air, outdoor: Air) -> Advice {
+pub fn advise(zone: Zone, indoor: Air, outdoor: Air, damper: Damper? = none) -> Advice {
   claim result.is_sound(zone, indoor, outdoor)
   claim result.remedy.is_simplest(zone, indoor, outdoor)
 
@@ -30,7 +31,9 @@ pub fn advise(zone: Zone, indoor: Air, outdoor: Air) -> Advice {
     return Advice { remedy: :comfortable, outcome: Mix.unmixed(indoor) }
   }
 
-  if zone.entry(indoor, outdoor) is some(outcome) { return Advice { remedy: :airing, outcome } }
+  if least_airing(zone, indoor, outdoor, damper) is some(outcome) {
+    return Advice { remedy: :airing, outcome }
+  }
 
   outcome = smallest_single_change(zone, indoor) else nearest_corner(zone, indoor)
   warms = (outcome.to.temperature - indoor.temperature).units.sign()
@@ -101,6 +104,11 @@ table remedy_that(warms: Int, wets: Int) -> Remedy {
   _ | _ => :cool_and_dry
 }
 
+fn least_airing(zone: Zone, indoor: Air, outdoor: Air, damper: Damper?) -> Mix? {
+  exact = try zone.entry(indoor, outdoor)
+  if damper is some(fitted) { fitted.least_mix(zone, indoor, outdoor) } else { exact }
+}
+
 // Tries heating, cooling, drying and humidifying, each alone.
 fn smallest_single_change(zone: Zone, indoor: Air) -> Mix? {
   claim if result is some(mix) { mix.from == indoor and mix.to != indoor and zone.holds(mix) }
@@ -140,8 +148,11 @@ fn effort(zone: Zone, mix: Mix) -> F64 {
 
 // The least that's needed to reach the zone, such as "+1.50 °C", or none for comfortable air.
 // A way that only grazes the zone can be out again by the next digit, and then this says "almost".
-pub fn Advice.amount(self, zone: Zone) -> Text? {
+pub fn Advice.amount(self, zone: Zone, damper: Damper? = none) -> Text? {
   if @remedy == :comfortable { return none }
+
+  // A damper's mix is in whole percent already.
+  if @remedy == :airing and damper is not none { return "{@outcome.part}% outdoor air" }
 
   amount = if @remedy == :airing { rounded_share(@outcome) } else { rounded_change(@outcome) }
   if zone.contains_mix(amount.outcome) { amount.text } else { "almost {amount.text}" }

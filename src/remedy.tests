@@ -1,9 +1,10 @@
 import ./air { Temperature, Water }
+import ./damper { Step }
 import ./fixtures { notched_zone, point, usual_zone }
 
-fn summary(zone: Zone, indoor: Air, outdoor: Air) -> Text {
-  advice = advise(zone, indoor, outdoor)
-  "{advice.remedy.label}: {advice.amount(zone) else "nothing"}"
+fn summary(zone: Zone, indoor: Air, outdoor: Air, damper: Damper? = none) -> Text {
+  advice = advise(zone, indoor, outdoor, damper)
+  "{advice.remedy.label}: {advice.amount(zone, damper) else "nothing"}"
 }
 
 // The outdoor air is the same as the room's, so it's of no use.
@@ -81,4 +82,44 @@ test "air at the far corners of the chart gets an amount too" {
 
 test "a comfortable room isn't aired" {
   expect advise(usual_zone(), point(20, 4), point(23, 8)).remedy == :comfortable
+}
+
+// Both airs hold 8 g/kg. At that level the usual zone runs from 20 to 26 °C, and so does the
+// notched one, apart from its gap between 22 and 24 °C.
+fn in_steps(step: Step, zone: Zone, indoor: Temperature, outdoor: Temperature) -> Text {
+  summary(zone, point(indoor, 8), point(outdoor, 8), Damper { step })
+}
+
+test "a share is rounded up to a damper's next setting, unless it's exactly one" {
+  expect in_steps(25, usual_zone(), 27, 19.5) == "Let in outdoor air: 25% outdoor air"
+  expect in_steps(25, usual_zone(), 28, 20) == "Let in outdoor air: 25% outdoor air"
+  expect in_steps(25, usual_zone(), 28, 20.01) == "Let in outdoor air: 50% outdoor air"
+}
+
+test "every damper can be fully open" {
+  expect in_steps(each(1..=100), usual_zone(), 28, 26) == "Let in outdoor air: 100% outdoor air"
+}
+
+test "a room isn't aired if its damper steps right over the zone" {
+  expect in_steps(50, usual_zone(), 27, 13) == "Let in outdoor air: 50% outdoor air"
+  expect in_steps(50, usual_zone(), 27, 12.99) == "Cool: -1.00 °C"
+
+  // Only a mix of exactly one third touches the zone, and no damper has that.
+  expect summary(usual_zone(), point(27, 11), point(24, 14), Damper { step: each(1..=100) })
+    == "Cool: -1.00 °C"
+  expect summary(usual_zone(), point(30, 16), point(10, 2), Damper { step: 100 })
+    == "Cool and dry: -4.00 °C and -4.000 g/kg"
+}
+
+test "a setting that falls in a notch gives way to a higher one that's in the zone" {
+  // A quarter gives 22.88 °C, and a half gives 19.25 °C.
+  expect in_steps(25, notched_zone(), 26.5, 12) == "Cool: -0.50 °C"
+
+  // Here they give 23.5 and 20.5 °C.
+  expect in_steps(25, notched_zone(), 26.5, 14.5) == "Let in outdoor air: 50% outdoor air"
+}
+
+test "a damper changes nothing for a room that wouldn't be aired" {
+  expect in_steps(25, usual_zone(), 23, 22) == "Comfortable: nothing"
+  expect in_steps(25, usual_zone(), 18.5, each(12, 18.5)) == "Heat: +1.50 °C"
 }

@@ -4,6 +4,7 @@
 import math { pi }
 import random
 import ./air { Air, Temperature, Water }
+import ./damper { Damper }
 import ./remedy { Advice, Remedy, advise }
 import ./zone { Zone }
 
@@ -225,5 +226,39 @@ test "doing just what an amount says ends in the zone, exactly when it doesn't s
     (indoor, outdoor) = (random_spot(edit rng), random_spot(edit rng))
     amount = advise(zone, indoor.air(), outdoor.air()).amount(zone) else ""
     expect ends_inside(outline, indoor, outdoor, amount) != amount.starts_with("almost ")
+  }
+}
+
+// The exact share, rounded up to a setting, and then further for as long as it misses the zone.
+fn setting_for(outline: [Spot], indoor: Spot, outdoor: Spot, step: Int) -> Text? {
+  if is_inside(outline, indoor.x, indoor.y, 1) { return none }
+
+  share = try least_share(outline, indoor, outdoor)
+  for percent in 1..=100 {
+    if percent % step != 0 and percent != 100 { continue }
+    if F64(percent) + float_error < share * 100.0 { continue }
+    amount = "{percent}% outdoor air"
+    if ends_inside(outline, indoor, outdoor, amount) { return amount }
+  }
+
+  none
+}
+
+test "a damper is set to the first setting that works, or else machines do the least" (seed: u32) {
+  var rng = random.new(seed)
+  outline = outline_from(List.filled_by(3 + rng.below(15), _ => random_spot(edit rng)))
+  if outline.size < 3 { return }
+
+  zone = Zone(outline.map(corner => corner.air()))
+  for _ in 0..10 {
+    (indoor, outdoor) = (random_spot(edit rng), random_spot(edit rng))
+    damper = Damper { step: 1 + rng.below(100) }
+    advice = advise(zone, indoor.air(), outdoor.air(), damper)
+    if setting_for(outline, indoor, outdoor, damper.step) is some(amount) {
+      expect advice.remedy == :airing and advice.amount(zone, damper) == amount
+    } else {
+      expect best_answers(outline, indoor, indoor).any(answer => answer.matches(advice, zone))
+      expect advice.amount(zone, damper) == advice.amount(zone)
+    }
   }
 }
