@@ -3,6 +3,7 @@ import cli
 import io
 import system
 import ./chart/page
+import ./damper { Damper }
 import ./readings { Method, Readings }
 import ./report
 import ./saturation { Table }
@@ -19,6 +20,7 @@ data Options {
   out: cli.File,  // where to save the chart, as SVG
   title: Text = "Room air comfort",  // the chart's heading
   wall_factor: wall.Factor = 0.7,  // how warm the coldest wall is, from outdoors to indoors
+  damper_step: damper.Step?,  // give airing in a damper's steps of N% outdoor air
   outdoor: cli.File?,  // CSV with time, outdoor_c and outdoor_rh, in place of those in READINGS
   average: Bool,  // use the mean of all the rows in each hour, and not just the first
   list: Bool,  // also print every hour, sorted by remedy
@@ -96,7 +98,8 @@ fn read_survey(options: Options) -> Survey {
     fail bad_input(options.readings, "{e}")
   }
 
-  Survey(log, saturation, zone, options.wall_factor)
+  fitted = options.damper_step.map(step => Damper { step })
+  Survey(log, saturation, zone, options.wall_factor, fitted)
 }
 
 fn refuse_to_overwrite(input: cli.File, out: cli.File) {

@@ -383,3 +383,209 @@ test "the chart never overwrites the outdoor file" with scenarios {
     expect read_file("weather.csv") == outdoor
   })
 }
+
+test "--damper-step rounds each share up to a setting, and leaves the rest of the report alone"
+    with scenarios {
+  room = """
+    time,indoor_c,indoor_rh,outdoor_c,outdoor_rh
+    2026-06-10 10:00,27,35,19.5,50
+    2026-06-10 11:00,28,35,20,50
+    2026-06-10 12:00,28.01,35,20,50
+    2026-06-10 13:00,23,45,20,50
+    2026-06-10 14:00,18,80,0,80
+    2026-06-10 15:00,28,35,32,30
+    2026-06-10 16:00,27,135,20,50
+    """
+  stdout = """
+    Comfortable              1   16.7%
+    Let in outdoor air       3   50.0%
+    Heat                     1   16.7%
+    Cool                     1   16.6%
+    Dry                      0    0.0%
+    Humidify                 0    0.0%
+    Heat and dry             0    0.0%
+    Heat and humidify        0    0.0%
+    Cool and dry             0    0.0%
+    Cool and humidify        0    0.0%
+    Valid hours              6
+
+    Condensation risk        1
+    Rows left off            1
+      line 8: indoor_rh "135" isn't between 0 and 100%
+
+    2026-06-10 13:00: 23 °C and 45% indoors, 20 °C and 50% outdoors. Comfortable.
+    2026-06-10 10:00: 27 °C and 35% indoors, 19.5 °C and 50% outdoors. Let in outdoor air: 25% outdoor air.
+    2026-06-10 11:00: 28 °C and 35% indoors, 20 °C and 50% outdoors. Let in outdoor air: 25% outdoor air.
+    2026-06-10 12:00: 28.01 °C and 35% indoors, 20 °C and 50% outdoors. Let in outdoor air: 50% outdoor air.
+    2026-06-10 14:00: 18 °C and 80% indoors, 0 °C and 80% outdoors. Heat: +2.00 °C. Condensation risk on a wall at 12.60 °C.
+    2026-06-10 15:00: 28 °C and 35% indoors, 32 °C and 30% outdoors. Cool: -2.00 °C.
+
+    """
+  expect run_on("--list --damper-step 25", room) == CommandResult { stdout }
+
+  exact = stdout
+    .replace(
+      "19.5 °C and 50% outdoors. Let in outdoor air: 25%",
+      "19.5 °C and 50% outdoors. Let in outdoor air: 13.4%",
+    )
+    .replace("air: 25%", "air: 25.0%")
+    .replace("air: 50%", "air: 25.1%")
+  expect run_on("--list", room) == CommandResult { stdout: exact }
+}
+
+test "a step that doesn't divide 100 ends with fully open" with scenarios {
+  room = """
+    time,indoor_c,indoor_rh,outdoor_c,outdoor_rh
+    2026-06-10 10:00,27,35,21,50
+    2026-06-10 11:00,28,35,24,45
+    2026-06-10 12:00,28,35,25.5,40
+    2026-06-10 13:00,28,35,25.9,40
+    2026-06-10 14:00,28,35,26,40
+    """
+  stdout = """
+    Comfortable              0    0.0%
+    Let in outdoor air       5  100.0%
+    Heat                     0    0.0%
+    Cool                     0    0.0%
+    Dry                      0    0.0%
+    Humidify                 0    0.0%
+    Heat and dry             0    0.0%
+    Heat and humidify        0    0.0%
+    Cool and dry             0    0.0%
+    Cool and humidify        0    0.0%
+    Valid hours              5
+
+    Condensation risk        0
+    Rows left off            0
+
+    2026-06-10 10:00: 27 °C and 35% indoors, 21 °C and 50% outdoors. Let in outdoor air: 30% outdoor air.
+    2026-06-10 11:00: 28 °C and 35% indoors, 24 °C and 45% outdoors. Let in outdoor air: 60% outdoor air.
+    2026-06-10 12:00: 28 °C and 35% indoors, 25.5 °C and 40% outdoors. Let in outdoor air: 90% outdoor air.
+    2026-06-10 13:00: 28 °C and 35% indoors, 25.9 °C and 40% outdoors. Let in outdoor air: 100% outdoor air.
+    2026-06-10 14:00: 28 °C and 35% indoors, 26 °C and 40% outdoors. Let in outdoor air: 100% outdoor air.
+
+    """
+  expect run_on("--list --damper-step 30", room) == CommandResult { stdout }
+}
+
+test "a step of 100 has just one setting" with scenarios {
+  room = """
+    time,indoor_c,indoor_rh,outdoor_c,outdoor_rh
+    2026-06-10 10:00,27,35,22,50
+    2026-06-10 11:00,23,75,21,50
+    2026-06-10 12:00,23,20,22,45
+    """
+  stdout = """
+    Comfortable              0    0.0%
+    Let in outdoor air       3  100.0%
+    Heat                     0    0.0%
+    Cool                     0    0.0%
+    Dry                      0    0.0%
+    Humidify                 0    0.0%
+    Heat and dry             0    0.0%
+    Heat and humidify        0    0.0%
+    Cool and dry             0    0.0%
+    Cool and humidify        0    0.0%
+    Valid hours              3
+
+    Condensation risk        0
+    Rows left off            0
+
+    2026-06-10 10:00: 27 °C and 35% indoors, 22 °C and 50% outdoors. Let in outdoor air: 100% outdoor air.
+    2026-06-10 11:00: 23 °C and 75% indoors, 21 °C and 50% outdoors. Let in outdoor air: 100% outdoor air.
+    2026-06-10 12:00: 23 °C and 20% indoors, 22 °C and 45% outdoors. Let in outdoor air: 100% outdoor air.
+
+    """
+  expect run_on("--list --damper-step 100", room) == CommandResult { stdout }
+}
+
+test "a step of 1 rounds the exact share up to a whole percent" with scenarios {
+  room = """
+    time,indoor_c,indoor_rh,outdoor_c,outdoor_rh
+    2026-06-10 10:00,26.01,35,16,60
+    2026-06-10 11:00,26.7,35,16.7,60
+    2026-06-10 12:00,27,35,19.5,50
+    """
+  stdout = """
+    Comfortable              0    0.0%
+    Let in outdoor air       3  100.0%
+    Heat                     0    0.0%
+    Cool                     0    0.0%
+    Dry                      0    0.0%
+    Humidify                 0    0.0%
+    Heat and dry             0    0.0%
+    Heat and humidify        0    0.0%
+    Cool and dry             0    0.0%
+    Cool and humidify        0    0.0%
+    Valid hours              3
+
+    Condensation risk        0
+    Rows left off            0
+
+    2026-06-10 10:00: 26.01 °C and 35% indoors, 16 °C and 60% outdoors. Let in outdoor air: 1% outdoor air.
+    2026-06-10 11:00: 26.7 °C and 35% indoors, 16.7 °C and 60% outdoors. Let in outdoor air: 7% outdoor air.
+    2026-06-10 12:00: 27 °C and 35% indoors, 19.5 °C and 50% outdoors. Let in outdoor air: 14% outdoor air.
+
+    """
+  expect run_on("--list --damper-step 1", room) == CommandResult { stdout }
+}
+
+test "--damper-step goes by an hour's means and the outdoor file" with scenarios {
+  room = """
+    time,indoor_c,indoor_rh
+    2026-06-10 20:00,26.5,35
+    2026-06-10 20:30,28.5,35
+    2026-06-10 21:00,25,40
+    """
+  outdoor = """
+    time,outdoor_c,outdoor_rh
+    2026-06-10 20:05,20,50
+    2026-06-10 20:35,18,56
+    """
+  stdout = """
+    Comfortable              1   50.0%
+    Let in outdoor air       1   50.0%
+    Heat                     0    0.0%
+    Cool                     0    0.0%
+    Dry                      0    0.0%
+    Humidify                 0    0.0%
+    Heat and dry             0    0.0%
+    Heat and humidify        0    0.0%
+    Cool and dry             0    0.0%
+    Cool and humidify        0    0.0%
+    Valid hours              2
+
+    Condensation risk        0
+    Rows used                3
+    Rows left off            0
+    Outdoor left off         0
+
+    2026-06-10 21:00: 25 °C and 40% indoors, 18 °C and 56% outdoors. Comfortable.
+    2026-06-10 20:00 (2 rows): 27.5 °C and 35% indoors, 19 °C and 53% outdoors. Let in outdoor air: 20% outdoor air.
+
+    """
+  expect run_on("--list --average --outdoor weather.csv --damper-step 10", room, outdoor)
+    == CommandResult { stdout }
+}
+
+test "an hour that no setting would fix is counted and listed under another remedy" with scenarios {
+  room = log_of(["2026-01-10 10:00,27,35,0,80"])
+  expect run_on("--list --damper-step 25", room).stdout.ends_with("air: 25% outdoor air.\n")
+
+  // Half of this outdoor air would leave the room at 13.5 °C.
+  printed = run_on("--list --damper-step 50", room).stdout
+  expect printed.lines().has("Let in outdoor air       0    0.0%")
+  expect printed.lines().has("Cool                     1  100.0%")
+  expect printed.ends_with("outdoors. Cool: -1.00 °C.\n")
+}
+
+test "a step that isn't a whole number from 1 to 100 is refused, and saves no chart"
+    with scenarios {
+  step = each("0", "101", "-25", "12.5", "25%", "1e1", "half", "99999999999999999999", "")
+  with_tool(() => {
+    outcome = run_command("{command} --damper-step {step}")
+    expect outcome.exit_code == 2 and outcome.stdout == ""
+    expect outcome.stderr.contains("--damper-step")
+    expect read_file("chart.svg") is none
+  })
+}

@@ -1,4 +1,5 @@
 // All that's known about a room. The report and the chart both show this, and decide nothing.
+import ./damper { Damper }
 import ./readings { Reading, Readings }
 import ./remedy { Advice, Remedy, advise }
 import ./saturation { Table }
@@ -18,6 +19,7 @@ pub type Survey {
   pub readonly saturation: Table,
   pub readonly zone: Zone,
   pub readonly wall_factor: Factor,
+  pub readonly damper: Damper?,  // none if any share of outdoor air can be let in
   pub readonly is_averaged: Bool,
   pub readonly hours: List<Hour>,
   pub readonly left_off: List<Flaw>,
@@ -40,7 +42,13 @@ spec fn Hour.has_its_rows_walls(self, factor: Factor, saturation: Table) -> Bool
   }
 }
 
-pub fn Survey.new(log: Readings, saturation: Table, zone: Zone, wall_factor: Factor) -> Survey {
+pub fn Survey.new(
+  log: Readings,
+  saturation: Table,
+  zone: Zone,
+  wall_factor: Factor,
+  damper: Damper? = none,
+) -> Survey {
   proved require every reading in log.valid { reading.is_possible(saturation) }
   claim result.is_made_from(log)
   claim identical(result.zone, zone) and identical(result.saturation, saturation)
@@ -53,11 +61,12 @@ pub fn Survey.new(log: Readings, saturation: Table, zone: Zone, wall_factor: Fac
     }
   }
 
-  hours = log.by_hour().map(rows => Hour(rows, saturation, zone, wall_factor))
+  hours = log.by_hour().map(rows => Hour(rows, saturation, zone, wall_factor, damper))
   Survey {
     saturation,
     zone,
     wall_factor,
+    damper,
     is_averaged: log.is_averaged,
     hours,
     left_off: log.left_off,
@@ -73,12 +82,18 @@ pub spec fn Survey.is_made_from(self, log: Readings) -> Bool {
     and @outdoor_left_off == log.outdoor_left_off
 }
 
-fn Hour.new(rows: List<Reading>, saturation: Table, zone: Zone, factor: Factor) -> Hour {
+fn Hour.new(
+  rows: List<Reading>,
+  saturation: Table,
+  zone: Zone,
+  factor: Factor,
+  damper: Damper?,
+) -> Hour {
   reading = Reading.mean(rows, saturation)
-  advice = advise(zone, reading.indoor.air, reading.outdoor.air)
+  advice = advise(zone, reading.indoor.air, reading.outdoor.air, damper)
   walls =
     rows.map(row => Wall.between(row.indoor.air, row.outdoor.air.temperature, factor, saturation))
-  Hour { rows: proof_only(rows), reading, advice, amount: advice.amount(zone), walls }
+  Hour { rows: proof_only(rows), reading, advice, amount: advice.amount(zone, damper), walls }
 }
 
 pub fn Hour.is_at_risk(self) -> Bool {
