@@ -1,5 +1,6 @@
 // Values that the tests of several modules share.
 import ./air { Air, Temperature, Water }
+import ./damper { Damper }
 import ./readings { Method, Readings }
 import ./saturation { Table }
 import ./survey { Survey }
@@ -50,8 +51,8 @@ pub fn weather_of(rows: [Str]) -> Weather {
   Weather.read("time,outdoor_c,outdoor_rh\n{rows.join("\n")}\n", sea_level())
 }
 
-pub fn survey_of(rows: [Str], method: Method = Method {}) -> Survey {
-  Survey(Readings.read(log_of(rows), sea_level(), method), sea_level(), usual_zone(), 0.7)
+pub fn survey_of(rows: [Str], method: Method = Method {}, damper: Damper? = none) -> Survey {
+  Survey(Readings.read(log_of(rows), sea_level(), method), sea_level(), usual_zone(), 0.7, damper)
 }
 
 pub fn averaged() -> Method { Method { is_averaged: true } }

@@ -589,3 +589,16 @@ test "a step that isn't a whole number from 1 to 100 is refused, and saves no ch
     expect read_file("chart.svg") is none
   })
 }
+
+test "only with --damper-step does the chart name a damper, and give its setting at a mark"
+    with scenarios {
+  with_tool(() => {
+    expect run_command("{command} --damper-step 25").exit_code == 0
+    svg = read_file("chart.svg") else panic("it was saved")
+    expect svg.contains(">Damper in steps of 25%</text>")
+    expect svg.contains("Let in outdoor air: 25% outdoor air.</title>")
+
+    expect run_command(command).exit_code == 0
+    expect read_file("chart.svg") is some(plain) and not plain.contains("Damper")
+  })
+}

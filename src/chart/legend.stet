@@ -11,6 +11,7 @@ const left = 930
 const label_x = 954
 const count_x = 1146
 const right = 1204
+const damper_y = 72
 const counts_top = 110
 const count_height = 35
 const key_top = 552
@@ -21,7 +22,13 @@ const flaw_height = 18
 const max_flaws = 10
 
 pub fn draw(room: Survey) -> Html {
-  "<g id='counts'>{counts(room)}</g>\n<g id='key'>{key(room)}</g>"
+  "<g id='counts'>{counts(room)}</g>\n<g id='key'>{key(room)}</g>{damper_name(room)}"
+}
+
+// This goes above the counts, since they depend on it.
+fn damper_name(room: Survey) -> Html {
+  damper = room.damper else return ""
+  "<text x='{left}' y='{damper_y}' font-size='14'>Damper in steps of {damper.step}%</text>"
 }
 
 fn counts(room: Survey) -> List<Html> {

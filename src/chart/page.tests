@@ -1,6 +1,7 @@
+import ../damper { Damper }
 import ../fixtures { averaged, mixed_day, survey_of, weather_of }
 import ../readings { Method }
-import ./svg_reader { Svg }
+import ./svg_reader { Element, Svg }
 
 // What's in the group with this id.
 fn group(svg: Str, id: Str) -> Text {
@@ -133,4 +134,24 @@ test "an outdoor row that no room row takes leaves no trace in the picture" {
   method = Method { weather: weather_of(["2026-01-05 00:10,2,80", "2026-01-05 00:20,-20,80"]) }
   expect draw(survey_of(["2026-01-05 00:00,17,50,,"], method), "Den")
     == draw(survey_of(["2026-01-05 00:00,17,50,2,80"]), "Den")
+}
+
+test "a damper's name is on the page, and clear of the other text" {
+  step = each(1, 25, 100)
+  svg = Svg.read(draw(survey_of(mixed_day, averaged(), Damper { step }), "Den"))
+  lines = svg.elements.filter(element => element.name == "text" and element.attributes.has("y"))
+  [name] =
+    lines.filter(line => line.text == "Damper in steps of {step}%") else panic("not one name")
+
+  // Only the subtitle is level with it, so a title of any length stays clear.
+  near = lines.filter(line => line != name and (line.number("y") - name.number("y")).abs() < 20.0)
+  [subtitle] = near else panic("not one neighbor")
+  expect subtitle.text.starts_with("Each colored mark")
+  expect right_end(subtitle) < name.number("x")
+  expect right_end(name) < svg.elements[0].number("width")
+}
+
+// Letters are under 0.6 of the font's size wide, on average.
+fn right_end(line: Element) -> F64 {
+  line.number("x") + 0.6 * line.number("font-size") * F64(line.text.char_count())
 }
