@@ -26,6 +26,14 @@ expect_equal "the report's total" 80560 "$(head -n 10 report | tr -d , | awk '{ 
 expect_equal "rows listed" 80 "$(grep -c 'indoor_rh "104"' report)"
 expect_equal "hours drawn" 80560 "$(grep -c '<title>20' chart.svg)"
 
+# With a damper, every hour is still drawn, and the shares given are just its four settings.
+"$PROGRAM" log.csv --saturation table.csv --comfort zone.csv -o chart.svg --damper-step 30 --list > report
+expect_equal "hours drawn with a damper" 80560 "$(grep -c '<title>20' chart.svg)"
+printf 'outdoor air: %s%%\n' 100 30 60 90 > settings
+for output in report chart.svg; do
+  grep -o 'outdoor air: [^%]*%' $output | LC_ALL=C sort -u | cmp - settings
+done
+
 # A link is another name for an input, and mustn't be a way to overwrite it.
 cp zone.csv zone.before
 ln -s zone.csv soft.svg
