@@ -59,6 +59,7 @@ fn read_weather(file: cli.File, saturation: Table) -> Weather {
 
 fn read_survey(options: Options) -> Survey {
   claim if succeeds { result.wall_factor == options.wall_factor }
+  claim if succeeds { result.damper?.step == options.damper_step }
   claim if succeeds { result.is_averaged == options.average }
   claim if succeeds {
     any Readings.read(_, _, _) returned log { result.is_made_from(log) }

@@ -25,7 +25,8 @@ pub data Advice { remedy: Remedy, outcome: Mix }
 
 pub fn advise(zone: Zone, indoor: Air, outdoor: Air, damper: Damper? = none) -> Advice {
   claim result.is_sound(zone, indoor, outdoor)
-  claim result.remedy.is_simplest(zone, indoor, outdoor)
+  claim result.remedy.is_simplest(zone, indoor, outdoor, damper)
+  claim result.suits(damper, zone)
 
   if zone.contains(indoor) {
     return Advice { remedy: :comfortable, outcome: Mix.unmixed(indoor) }
@@ -57,9 +58,29 @@ pub spec fn Advice.is_sound(self, zone: Zone, indoor: Air, outdoor: Air) -> Bool
     and uses_named_means
 }
 
+// A room with a damper is only aired at the lowest setting that works.
+pub spec fn Advice.suits(self, damper: Damper?, zone: Zone) -> Bool {
+  if @remedy == :airing and damper is some(fitted) {
+    fitted.is_set_for(@outcome, zone)
+  } else {
+    true
+  }
+}
+
 // No machine is called for if outdoor air would do, and no pair of them if one would.
-pub spec fn Remedy.is_simplest(self, zone: Zone, indoor: Air, outdoor: Air) -> Bool {
-  (self is :comfortable | :airing or not zone.holds_a_mix_of(indoor, outdoor))
+pub spec fn Remedy.is_simplest(
+  self,
+  zone: Zone,
+  indoor: Air,
+  outdoor: Air,
+  damper: Damper?,
+) -> Bool {
+  is_airing_useless = match damper {
+    none => not zone.holds_a_mix_of(indoor, outdoor)
+    some(fitted) => fitted.always_misses(zone, indoor, outdoor)
+  }
+
+  (self is :comfortable | :airing or is_airing_useless)
     and (@warms == 0 or @wets == 0 or needs_two_changes(zone, indoor))
 }
 

@@ -29,7 +29,16 @@ pub type Survey {
     hour.advice.is_sound(@zone, hour.reading.indoor.air, hour.reading.outdoor.air)
   }
   claim every hour in @hours {
-    hour.advice.remedy.is_simplest(@zone, hour.reading.indoor.air, hour.reading.outdoor.air)
+    hour.advice.remedy.is_simplest(
+      @zone, hour.reading.indoor.air, hour.reading.outdoor.air, @damper,
+    )
+  }
+  claim every hour in @hours { hour.advice.suits(@damper, @zone) }
+  // With a damper, the share that's written is the very one that's in the zone.
+  claim every hour in @hours {
+    if hour.advice.remedy == :airing and @damper is not none {
+      hour.amount == "{hour.advice.outcome.part}% outdoor air"
+    }
   }
   claim every hour in @hours {
     hour.reading.is_mean_of(hour.rows) and hour.reading.is_possible(@saturation)
@@ -53,6 +62,7 @@ pub fn Survey.new(
   claim result.is_made_from(log)
   claim identical(result.zone, zone) and identical(result.saturation, saturation)
   claim result.wall_factor == wall_factor
+  claim result.damper == damper
 
   // Averaging never hides or invents condensation.
   claim every hour in result.hours {
