@@ -97,7 +97,7 @@ proof fn turning_keeps_a_crossing(way: Segment, edge: Segment) {
   claim edge.side(way.start) == side_after(0, turned(way, edge.start), turned(way, edge.end))
 
   (a, b, length) = (turned(way, edge.start), turned(way, edge.end), turned(way, way.end).ahead)
-  prove edge.side(way.start) == side_after(0, a, b)
+  prove edge.side(way.start) == side_after(0, a, b)  // The way's start keeps its side.
   prove edge.side(way.end) == side_after(length, a, b)  // The way's end keeps its side.
   prove way.side(edge.start) == length * a.left  // The edge's ends keep their sides too.
   prove way.side(edge.end) == length * b.left  // So turning changes none of the four sides.
