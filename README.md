@@ -34,6 +34,22 @@ as UTC. If a logger in Paris writes `07:00` and the weather has `07:00+01:00` or
 gets the wrong hour's weather, and nothing warns you. Give offsets in both files, or keep both on the
 same clock with none.
 
+## A damper with few settings
+`--damper-step N` gives each share of outdoor air as one of a damper's settings:
+
+    tmp/airchart examples/living-room.csv --damper-step 25 --list \
+      --saturation examples/saturation.csv --comfort examples/comfort.csv -o tmp/damper.svg
+
+N is a whole number from 1 to 100. The settings are its multiples below 100%, and fully open, so a
+step of 30 has 30%, 60%, 90% and 100%. The exact share is rounded up to the next one. In the example,
+16.4% and 25% both become `Let in outdoor air: 25% outdoor air.`, and 28.6% becomes 50%. The chart
+says `Damper in steps of 25%`.
+
+**The option can change the counts,** since the next setting may take the air right through the
+comfort zone. Such an hour gets a higher setting if one is in the zone, as can happen in a concave
+one, and otherwise the simplest remedy without airing. In the example, six slightly dry January hours
+need at most 6% of outdoor air. With 25% they'd be too cold, so they're told to humidify.
+
 ## Inputs
 Each is a comma-separated file with a header. Columns may be in any order. Others are ignored, as
 long as each line is valid CSV in UTF-8.
@@ -49,6 +65,7 @@ long as each line is valid CSV in UTF-8.
 An hour gets the first of these that ends in the comfort zone:
 1. Nothing, since it's comfortable.
 2. Letting in outdoor air. Mixes lie on the straight line from the indoor air to the outdoor air.
+   With `--damper-step`, only those at the damper's settings count.
 3. One of heating, cooling, drying and humidifying.
 4. Heating or cooling, together with drying or humidifying.
 
@@ -89,6 +106,8 @@ input that can't be used, and 3 if the output couldn't be written.
 - An hour is called comfortable exactly when it's in the zone. For any other, moving the air the way
   that its remedy says does reach the zone.
 - An uncomfortable hour gets airing exactly when a mix of its indoor and outdoor air is in the zone.
+  With `--damper-step`, that has to be a mix at one of the damper's settings.
+- With `--damper-step`, an aired hour's amount is the lowest setting whose mix is in the zone.
 - A pair of changes is only suggested if no single change, however large, would reach the zone.
 - If both the room and the outdoors are wetter than the whole zone, the remedy includes drying.
 
@@ -99,8 +118,8 @@ input that can't be used, and 3 if the output couldn't be written.
   air. Colder weather, a colder room or more water in the air never takes a warning away.
 - An hour is at risk exactly when one of its rows is, whatever the means are.
 
-These proofs start from the cells' values once they're rounded, and end at the verdicts and the
-counts. They're about runs that finish, and don't rule out a crash.
+These proofs start from the cells' values once they're rounded, and end at the verdicts, the
+damper's settings and the counts. They're about runs that finish, and don't rule out a crash.
 
 ## What's checked on every run
 The command asks the system whether the chart's file is one of the inputs, including any outdoor
@@ -117,8 +136,10 @@ the files in between.
 - That the table, the corners and the weather come from the files named for them, and that a zone is
   refused if it leaves the table or reaches above 100% humidity.
 - The physical constant in the humidity conversion, against a printed chart.
-- Which of several changes is smallest, and the amounts, against a brute-force model on a small
-  grid. Doing just what an amount says ends in the zone, unless it says "almost".
+- Which of several changes is smallest, and the other amounts, against a brute-force model on a
+  small grid. Doing just what an amount says ends in the zone, unless it says "almost".
+- That a bad `--damper-step` is refused, that the list and the marks show each hour's setting, and
+  that the chart names the damper, clear of its other text.
 - The percentages, and that the report shows what was counted and stays out of a printed chart.
 - The picture. Tests read it back by its own axes and legend, with hours of all ten classes. The
   colors differ, each swatch matches its marks, and the marks, rings, curves and zone are where they
