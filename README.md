@@ -76,13 +76,18 @@ The exit code is 0 even if some rows were left off, 1 if no hour was valid, 2 fo
 input that can't be used, and 3 if the output couldn't be written.
 
 ## What's proved
+The proofs start from the readings, the table and the zone as the program has read them, and end at
+each hour's verdict and the counts. Reading the files' values, and writing the report and the chart,
+are only tested. The proofs are about runs that finish, and don't rule out a crash.
+
 **The log**
 - Each line below the header that isn't blank is either used in exactly one hour or left off under
   its own line number, and never both. A line with a digit or an ASCII letter is never taken for
   blank.
-- No two valid hours overlap. A row that can be read, and has weather, is only left off if its hour
-  overlaps one. With `--average`, it has to overlap only in part, or repeat a used row's second, and
-  no second is used twice.
+- No two valid hours overlap. With `--average`, no two used rows are at the same second.
+- A row that can be read, and has been given weather, is only left off as a repeat. Without
+  `--average`, that means its hour overlaps a used row's. With it, the row is at the same second as a
+  used row, or their hours overlap only in part.
 - An hour's temperatures and humidities are the means of just its own used rows, to the nearest 0.01,
   with halves away from zero. Without `--average`, it has one row.
 - No used row or valid hour has a humidity outside 0 to 100%, or a temperature outside the table.
@@ -93,7 +98,8 @@ input that can't be used, and 3 if the output couldn't be written.
 - Each line below the header that isn't blank is either valid or listed, and never both. No two valid
   rows share a second, and a row that can be read is only listed if a valid one has its second.
 - Each room row that's used has the weather of the nearest valid outdoor row, or the earlier in a tie,
-  and that's at most 3,600 seconds away. The search only finds nothing if no row is that near.
+  and that's at most 3,600 seconds away. That a row with weather so near is never left off for lack
+  of any is only partly proved, and is tested.
 
 **The zone**
 - Every hour is judged by the zone and the table that were read.
@@ -103,8 +109,8 @@ input that can't be used, and 3 if the output couldn't be written.
 
 **Remedies**
 - Each valid hour is counted under comfort or exactly one remedy, and the counts add up.
-- An hour is called comfortable exactly when it's in the zone. For any other, moving the air the way
-  that its remedy says does reach the zone.
+- An hour is called comfortable exactly when it's in the zone. For any other, some amount of its
+  remedy reaches the zone. The amount that's given is only tested, except for a damper's setting.
 - An uncomfortable hour gets airing exactly when a mix of its indoor and outdoor air is in the zone.
   With `--damper-step`, that has to be a mix at one of the damper's settings.
 - With `--damper-step`, an aired hour's amount is the lowest setting whose mix is in the zone.
@@ -114,12 +120,11 @@ input that can't be used, and 3 if the output couldn't be written.
 **Walls**
 - Each row's wall follows the formula above, to the nearest 0.01 °C, from that row's own readings
   and `--wall-factor`. It's never colder or warmer than both the room and the outdoors.
-- A row is at risk exactly when its wall is at or below the dew point that the table gives its
-  air. Colder weather, a colder room or more water in the air never takes a warning away.
-- An hour is at risk exactly when one of its rows is, whatever the means are.
-
-These proofs start from the cells' values once they're rounded, and end at the verdicts, the
-damper's settings and the counts. They're about runs that finish, and don't rule out a crash.
+- A row is at risk exactly when its wall is at or below the dew point that the table gives its air.
+- Within the table's temperatures, a warning is never taken away by colder weather, by more water in
+  the air, or by a colder room with the same water content (not the same relative humidity).
+- An hour is at risk exactly when one of its used rows is, whatever the means are. A row that's left
+  off gives no warning.
 
 ## What's checked on every run
 The command asks the system whether the chart's file is one of the inputs, including any outdoor
@@ -127,17 +132,17 @@ file. It's proved that no file is saved unless every answer was no. Another prog
 the files in between.
 
 ## What's only tested
-- Splitting a line into cells, reading numbers and times from them, and so which rows can be read
-  and which share an hour or a second. Also that the first of those is kept, and that blank lines
-  are skipped.
-- Against a plain model of both options: the reason given for each row left off, that a row with
-  weather near it isn't refused for lack of any, the order of averaged hours, the count of rows used,
-  and the wall and the counts in a warning.
-- That the table, the corners and the weather come from the files named for them, and that a zone is
-  refused if it leaves the table or reaches above 100% humidity.
+- Splitting a line into cells, and reading each number and time from its own column. That decides
+  which rows can be read, and which share an hour or a second.
+- That the first of several repeats is the one kept, and that blank lines are skipped.
+- Against a plain model of `--average` and `--outdoor`: the reason given for each row left off, the
+  order of averaged hours, the count of rows used, and the wall and the counts in a warning.
+- That the table's rows, the zone's corners and the weather are those in the files named for them,
+  and that a zone is refused if it leaves the table or reaches above 100% humidity.
 - The physical constant in the humidity conversion, against a printed chart.
-- Which of several changes is smallest, and the other amounts, against a brute-force model on a
-  small grid. Doing just what an amount says ends in the zone, unless it says "almost".
+- Which of several changes is smallest, and every amount but a damper's setting, against a
+  brute-force model on a small grid. Doing just what an amount says ends in the zone, unless it says
+  "almost".
 - That a bad `--damper-step` is refused, that the list and the marks show each hour's setting, and
   that the chart names the damper, clear of its other text.
 - The percentages, and that the report shows what was counted and stays out of a printed chart.
