@@ -1,5 +1,51 @@
 # Reviews
 
+## 2027-01-08, at 868479f, a second look
+**No bug found.** This looked where the review below didn't. That one's three questions still stand.
+
+### For the owner to decide
+These follow the rules as they're written, and use the table and the zone in examples/.
+
+1. **Should a remedy warn when following it would wet the wall?** With `--wall-factor 0.5`, the
+   README's figure for an uninsulated corner, `2026-01-12 07:00,21,20,-20,80` gets "Humidify: +1.565
+   g/kg" and no warning. That takes the room to 30.2%, which the program itself marks as at risk. An
+   hour that's at risk already, such as `2026-01-12 07:00,21,25,-25,80`, is told to humidify too.
+2. **Should the coldest wall ever be warmer than the room?** The formula makes it so whenever it's
+   warmer outside, and a cellar in summer then gets no warning. `2026-07-12 08:00,17,100,30,70` has
+   none, though its air is saturated. `2026-07-12 07:00,13,90,28,50` is told to let in 68.7% of
+   outdoor air, whose dew point of over 16 °C is above the room's 13 °C.
+3. **Should a coarse table be refused, or get a warning?** A straight line between rows overstates
+   what air can hold. `2026-06-08 01:00,20.1,74,1.9,80` is at risk on a wall at 14.64 °C, which is
+   0.7 °C below its dew point. Keep only the table's row for every tenth degree, as many printed
+   tables do, and the warning is gone.
+4. **Is 0 °C with 0% a possible reading indoors?** A logger may write that when its sensor drops out.
+   With `--average`, one such row and two at 22 °C and 45% turn "Comfortable" into "Heat and
+   humidify: +5.33 °C and +1.247 g/kg", and no row is listed.
+
+### Small things
+- On a chart with a wide range, a humidity label can touch the next curve up, and not its own. With
+  weather of -35 °C and 80%, and 27 °C and 90%, the 90% curve runs through "80%". A label near the top
+  right corner can also touch the axis's top number.
+- If two corners take the same effort, the order of the zone's rows decides a pair's amounts.
+- If `--outdoor` is given twice, the first file is ignored without a word.
+
+### What I tried
+- 16,000 runs with random damage to the bytes of each of the four files. None panicked, every chart
+  was well formed, and no ASCII control character from a file reached the report.
+- 600 charts, with tables of different altitudes, ranges and steps. All 4,830 marks were inside the
+  plot and within a pixel of their own humidity curve. I measured their text in a browser, checked
+  the curves' labels on 378 more, and looked at three, including a full year.
+- 8,000 hours against the Magnus formula's dew point. With the example's table, one warning differed,
+  on a wall 0.001 °C from the dew point.
+- A year under 150 random outlines and the example's zone, reversed or begun at another corner. Under
+  26 of the outlines some listed hours changed, and the three that I checked were ties, as above.
+- Inputs and the chart through pipes, `-` and odd paths as names, one file as both logs, odd wall
+  factors, a closed or full standard output, and another time zone and locale.
+- Two runs saving one chart at once, 30 times, and a save cut off by a limit on file size. The chart
+  was always whole.
+- A year of minutes with 105 columns (283 MB): 3 s and 2.6 GB. A month of seconds in both files: 6 s
+  and 1.3 GB. A year of hours with 10,001 table rows, 360 corners and a step of 1: 0.2 s.
+
 ## 2027-01-08, at ea9fc0f, after `--damper-step`
 **No bug found.**
 
