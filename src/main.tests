@@ -384,6 +384,22 @@ test "the chart never overwrites the outdoor file" with scenarios {
   })
 }
 
+test "a second outdoor file is refused, so the chart can't overwrite the first" with scenarios {
+  january = "time,outdoor_c,outdoor_rh\n2026-01-31 12:00,0,80\n"
+  with_tool(() => {
+    write_file(
+      "log.csv",
+      "time,indoor_c,indoor_rh\n2026-01-31 12:00,21,45\n2026-02-01 12:00,21,45\n",
+    )
+    write_file("jan.csv", january)
+    write_file("feb.csv", "time,outdoor_c,outdoor_rh\n2026-02-01 12:00,2,80\n")
+    outcome =
+      run_command("{command.replace("chart.svg", "jan.csv")} --outdoor jan.csv --outdoor feb.csv")
+    expect read_file("jan.csv") == january
+    expect outcome == refusal("--outdoor was given twice (see --help)")
+  })
+}
+
 test "--damper-step rounds each share up to a setting, and leaves the rest of the report alone"
     with scenarios {
   room = """
