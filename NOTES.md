@@ -16,7 +16,7 @@
    in exactly one hour or listed, and no listed row of either file affects any hour.
 5. An hour is marked for condensation exactly when, in one of its rows, the wall is at or below the
    air's dew point. So averaging never hides or invents condensation.
-6. The chart never overwrites one of my input files.
+6. The chart never overwrites a file that I named as an input.
 7. With `--outdoor`, each row used is judged by the nearest valid weather, never more than an hour
    away.
 8. With `--damper-step`, every share of outdoor air that I'm given is one of the damper's settings.

@@ -13,6 +13,9 @@ hour. The example's log is made up: five days of each season, with four bad rows
 
 With `-o /dev/stdout`, the chart is printed and the report goes to standard error.
 
+An option that's given twice is refused by name, even if it's a flag or has the same value. To use
+two weather files, join them into one.
+
 ## Logs as sensors write them
 These two options work alone or together:
 
@@ -73,7 +76,8 @@ The coldest wall is taken to be at `outdoor + factor × (indoor − outdoor)`. `
 by default. Use about 0.5 for an uninsulated corner, or 0.9 for a well insulated wall.
 
 The exit code is 0 even if some rows were left off, 1 if no hour was valid, 2 for an option or an
-input that can't be used, and 3 if the output couldn't be written.
+input that can't be used, and 3 if the output couldn't be written. With 2, only the message is
+printed, and nothing is saved.
 
 ## What's proved
 The proofs start from the readings, the table and the zone as the program has read them, and end at
@@ -143,6 +147,7 @@ the files in between.
 - Which of several changes is smallest, and every amount but a damper's setting, against a
   brute-force model on a small grid. Doing just what an amount says ends in the zone, unless it says
   "almost".
+- That an option given twice is refused, so that no file you named goes unchecked before the save.
 - That a bad `--damper-step` is refused, that the list and the marks show each hour's setting, and
   that the chart names the damper, clear of its other text.
 - The percentages, and that the report shows what was counted and stays out of a printed chart.

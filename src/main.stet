@@ -148,8 +148,31 @@ fn run(options: Options) {
   }
 }
 
+fn read_options() -> Options {
+  // A repeat would otherwise replace a file's name, and that file could then be overwritten.
+  options = cli.read<Options>("airchart", reject_repeats: true)
+  if repeated_flag() is some(flag) {
+    fail cli.invalid("airchart", "{system.unquoted_line(flag)} was given twice")
+  }
+
+  options
+}
+
+// `reject_repeats` only covers options that take a value. No value that it accepts starts with two
+// dashes, and only operands follow "--".
+fn repeated_flag() -> Text? {
+  var seen = List<Text>()
+  for arg in Env.args() {
+    if arg == "--" { break }
+    if seen.has(arg) { return "{arg}" }
+    if arg.starts_with("--") { seen.push("{arg}") }
+  }
+
+  none
+}
+
 fn main() -> u8 {
-  options = cli.read<Options>("airchart") catch e { return cli.report(e) }
+  options = read_options() catch e { return cli.report(e) }
   run(options) catch failure {
     return io.report(failure.exit_code, "airchart: {system.unquoted_line(failure.message)}")
   }

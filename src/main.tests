@@ -400,6 +400,38 @@ test "a second outdoor file is refused, so the chart can't overwrite the first" 
   })
 }
 
+test "any option that's given twice is refused by name, however it's spelled" with scenarios {
+  (name, flags) = each(
+    ("--saturation", "--saturation table.csv"),
+    ("--comfort", "--comfort=zone.csv"),
+    ("--out", "-o other.svg"),
+    ("--out", "--out chart.svg"),
+    ("--title", "--title Den --title=Hall"),
+    ("--wall-factor", "--wall-factor 0.7 --wall-factor 0.7"),
+    ("--damper-step", "--damper-step 25 --list --damper-step 50"),
+    ("--outdoor", "--outdoor log.csv --outdoor log.csv"),
+    ("--average", "--average --average"),
+    ("--list", "--list --list"),
+  )
+  with_tool(() => {
+    expect run_command("{command} {flags}") == refusal("{name} was given twice (see --help)")
+    expect read_file("chart.svg") is none and read_file("other.svg") is none
+  })
+}
+
+test "a value or a file that's spelled like another argument isn't a repeat" with scenarios {
+  with_tool(() => {
+    write_file("--list", log_of(mixed_day))
+    for line in [
+      "{command} --title log.csv --outdoor log.csv",
+      "{command} --list --title=--list",
+      "{command.trim_prefix("log.csv ")} --list -- --list",
+    ] {
+      expect run_command(line).exit_code == 0
+    }
+  })
+}
+
 test "--damper-step rounds each share up to a setting, and leaves the rest of the report alone"
     with scenarios {
   room = """
