@@ -650,3 +650,24 @@ test "only with --damper-step does the chart name a damper, and give its setting
     expect read_file("chart.svg") is some(plain) and not plain.contains("Damper")
   })
 }
+
+test "a room's local time isn't given weather by a time that has an offset" with scenarios {
+  room = """
+    time,indoor_c,indoor_rh
+    2026-01-12 07:00,21,58
+    """
+  outdoor = """
+    time,outdoor_c,outdoor_rh
+    2026-01-12 07:00+01:00,-9,80
+    2026-01-12 08:00+01:00,-6,80
+    """
+  expect run_on("--list --outdoor weather.csv", room, outdoor)
+    == mixed_offsets("weather.csv: line 2", "log.csv: line 2")
+}
+
+fn mixed_offsets(has_one: Str, has_none: Str) -> CommandResult {
+  refusal(
+    "{has_one} has a time with an offset, but {has_none} has one without. "
+      + "With --outdoor, give every time an offset, or none"
+  )
+}
