@@ -10,6 +10,7 @@ pub data Reading {
   line: Int,
   second: Int,  // when it was logged, in seconds since 1970
   hour: Int,    // when its hour began, likewise
+  has_offset: Bool,
   time: Text,
   indoor: Sample,
   outdoor: Sample,
@@ -104,6 +105,14 @@ pub fn Readings.read(file: [u8], saturation: Table, method: Method = Method {}) 
 
   claim if succeeds { result.follows(method) }
   claim if succeeds { has_no_clash(result.valid, method.is_averaged) }
+
+  // A time with an offset and one without can't be compared, so none is to choose a row's weather.
+  claim if succeeds and method.weather is some(given) {
+    every reading in result.valid {
+      every other in given.valid { other.has_offset == reading.has_offset }
+    }
+  }
+
   claim if Sheet.read(file, method.columns()) returns log {
     succeeds and are_read_from(result.valid, log, log.rows, saturation, method)
   }
@@ -195,7 +204,15 @@ fn read_row(log: Sheet, row: Row, saturation: Table, method: Method) -> Reading 
       else fail time.flaw("has no outdoor reading within an hour")
   }
 
-  Reading { line: row.line, second: when.second, hour: when.hour, time: time.text, indoor, outdoor }
+  Reading {
+    line: row.line,
+    second: when.second,
+    hour: when.hour,
+    has_offset: when.has_offset,
+    time: time.text,
+    indoor,
+    outdoor,
+  }
 }
 
 // Each hour's rows. Hours come in the order of their first rows.

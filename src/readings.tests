@@ -10,6 +10,7 @@ test "a row becomes two points on the chart" {
       line: 2,
       second: 1_767_596_400,
       hour: 1_767_596_400,
+      has_offset: false,
       time: "2026-01-05 07:00",
       indoor: Sample { air: point(20, 14.76), humidity: 100 },
       outdoor: Sample { air: point(-20, 0), humidity: 0 },

@@ -2,8 +2,9 @@
 import time
 import ./sheet { Cell }
 
-// Both are in seconds since 1970. `hour` is when the hour on the logger's clock began.
-pub data Stamp { second: Int, hour: Int }
+// Times are in seconds since 1970, and one that has no offset is counted as if it were UTC. `hour`
+// is when the hour on the logger's clock began.
+pub data Stamp { second: Int, hour: Int, has_offset: Bool }
 
 pub fn read_stamp(cell: Cell) -> Stamp {
   parse(cell.text) else fail cell.flaw("isn't a time such as 2026-01-31 14:00")
@@ -15,11 +16,13 @@ fn parse(text: Str) -> Stamp? {
   rest = text[to_minute.size..]
   seconds = if rest.starts_with(":") { "" } else { ":00" }
   full = "{to_minute.replace(" ", "T")}{seconds}{rest}"
-  (instant, offset) = try (parse_zoned(full) else parse_zoned("{full}Z"))
+  zoned = parse_zoned(full)
+  (instant, offset) = try (zoned else parse_zoned("{full}Z"))
 
   // A leap second is parsed as the start of the next minute.
   second = instant.to_parts().0 - if rest.starts_with(":60") { 1 } else { 0 }
-  Stamp { second, hour: second - (second + offset * 60).floor_mod(3600) }
+  hour = second - (second + offset * 60).floor_mod(3600)
+  Stamp { second, hour, has_offset: zoned is not none }
 }
 
 fn parse_zoned(text: Str) -> (time.Timestamp, time.Offset)? {

@@ -32,3 +32,9 @@ test "a second is the same on any clock, and its fraction is ignored" {
 test "a leap second counts as the second before it" {
   expect parse("2016-12-31 23:59:60") == parse("2016-12-31 23:59:59")
 }
+
+test "a time has an offset just if one is written, even one of zero" {
+  time = each("2026-01-12 07:00", "2026-01-12T07:00:30", "2026-01-12 07:00:30.5")
+  expect parse(time)?.has_offset == false
+  expect parse("{time}{each("Z", "z", "+00:00", "-00:00", "+01:00", "-03:30")}")?.has_offset == true
+}

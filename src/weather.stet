@@ -7,7 +7,7 @@ import ./stamp { read_stamp }
 const columns: [Str] = ["time", "outdoor_c", "outdoor_rh"]
 const max_gap_seconds = 3600
 
-pub data Observation { line: Int, second: Int, outdoor: Sample }
+pub data Observation { line: Int, second: Int, has_offset: Bool, outdoor: Sample }
 
 pub type Weather { pub readonly valid: List<Observation>, pub readonly left_off: List<Flaw> }
   claim @valid.strictly_sorted((a, b) => a.second < b.second)
@@ -103,8 +103,9 @@ fn read_row(log: Sheet, row: Row, saturation: Table) -> Observation {
 
   claim if fails Flaw(flaw) { flaw.line == row.line }
 
-  second = read_stamp(log.cell(row, "time")).second
-  Observation { line: row.line, second, outdoor: read_sample(log, row, "outdoor", saturation) }
+  when = read_stamp(log.cell(row, "time"))
+  outdoor = read_sample(log, row, "outdoor", saturation)
+  Observation { line: row.line, second: when.second, has_offset: when.has_offset, outdoor }
 }
 
 // It's within an hour, and every other valid one is further away, or as far away and later.
