@@ -18,7 +18,7 @@
    air's dew point. So averaging never hides or invents condensation.
 6. The chart never overwrites a file that I named as an input.
 7. With `--outdoor`, each row used is judged by the nearest valid weather, never more than an hour
-   away.
+   away. A time that has an offset is never compared with one that has none to find it.
 8. With `--damper-step`, every share of outdoor air that I'm given is one of the damper's settings.
 
 ## Other rules
@@ -33,8 +33,9 @@
 - An averaged hour's mark, remedy and amount come from the plain means of its rows' rounded values.
   Each mean is rounded to 0.01, with halves away from zero. The hour goes by the time of its first
   row in the file, and its warning gives the coldest wall among the rows at risk.
-- A time with no offset counts as UTC, so the hour that repeats in autumn needs offsets. Fractions
-  of a second are ignored, and a leap second counts as the second before it.
+- Without `--outdoor`, a time with no offset counts as UTC beside those that have one. The hour that
+  repeats in autumn needs offsets. Fractions of a second are ignored, and a leap second counts as the
+  second before it.
 - A row is also left off if it's damaged, lacks a value, or has a temperature outside the table.
 - Without `--outdoor`, a bad outdoor reading costs its whole row, even if it's real weather that's
   colder than the table.
@@ -47,6 +48,7 @@
 **Weather from `--outdoor`**
 - A room row takes the nearest valid outdoor row, at most 3,600 seconds away, and a tie goes to the
   earlier. With none, it's left off. That's checked after its own cells and before repeats.
+- A refusal for mixed offsets names the first row of each kind, looking in the room's log first.
 - Of valid outdoor rows at the same second, the first in the file is kept and the others are listed.
   Valid ones that no room row takes aren't listed or drawn.
 - With `--average` too, an outdoor row counts in an hour's means once for each row that took it.

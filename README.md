@@ -32,10 +32,10 @@ rows is at risk. A row at the same second as one already used is listed and left
 optional and ignored. Each room row takes the valid outdoor row nearest in time, or the earlier in a
 tie. If there's none within an hour, it's left off. FILE's bad and repeated rows have their own list.
 
-**Don't pair local times that have no offset with times that have one.** A time with no offset counts
-as UTC. If a logger in Paris writes `07:00` and the weather has `07:00+01:00` or `06:00Z`, the room
-gets the wrong hour's weather, and nothing warns you. Give offsets in both files, or keep both on the
-same clock with none.
+**With `--outdoor`, every time needs an offset, or none may have one.** `Z` is an offset. If the two
+files have both kinds between them, the run is refused, and the message gives the file and line of
+one row of each kind. Every row whose own cells are valid counts, even a repeat or a room row with no
+weather. With no offsets, keep both files on the same clock. Without `--outdoor`, times may be mixed.
 
 ## A damper with few settings
 `--damper-step N` gives each share of outdoor air as one of a damper's settings:
@@ -104,6 +104,9 @@ are only tested. The proofs are about runs that finish, and don't rule out a cra
 - Each room row that's used has the weather of the nearest valid outdoor row, or the earlier in a tie,
   and that's at most 3,600 seconds away. That a row with weather so near is never left off for lack
   of any is only partly proved, and is tested.
+- A used room row's time has an offset exactly when every valid outdoor row's does. Files with good
+  headers are refused exactly when their rows with valid cells have both kinds of time. Which two rows
+  the message names is only tested.
 
 **The zone**
 - Every hour is judged by the zone and the table that were read.
@@ -137,7 +140,7 @@ the files in between.
 
 ## What's only tested
 - Splitting a line into cells, and reading each number and time from its own column. That decides
-  which rows can be read, and which share an hour or a second.
+  which rows can be read, which have an offset, and which share an hour or a second.
 - That the first of several repeats is the one kept, and that blank lines are skipped.
 - Against a plain model of `--average` and `--outdoor`: the reason given for each row left off, the
   order of averaged hours, the count of rows used, and the wall and the counts in a warning.

@@ -1,11 +1,13 @@
 // A slow, plain model of `--average` and `--outdoor`. It knows each row's time without parsing it.
 import ./air { Degrees, Percent }
 import ./fixtures { survey_of, weather_of }
+import ./offsets { MixedOffsets, Place }
 import ./readings { Method }
 import ./survey { Hour }
 
 table Offset | text: Str | seconds: Int {
   unstated   | ""        | 0
+  utc        | "Z"       | 0
   paris      | "+01:00"  | 3600
   india      | "+05:30"  | 19_800
 }
@@ -129,20 +131,37 @@ fn nearest(weather: [Entry], second: Int) -> Entry? {
   near.min_by(entry => ((entry.second() - second).abs(), entry.second()))
 }
 
-type Entries = List<Entry> where it.size <= 20
+// The first row with this kind of time whose own cells are valid. The room's rows come first.
+fn first_of_kind(room: [Entry], outdoors: [Entry], has_offset: Bool) -> Place? {
+  at = try (room + outdoors).find_where(
+    entry => entry.is_possible() and (entry.offset != :unstated) == has_offset
+  )
+  is_outdoor = at >= room.size
+  Place { is_outdoor, line: 2 + if is_outdoor { at - room.size } else { at } }
+}
 
-test "with either option, both or neither, the hours and the lists are the model's" (
-  room: Entries,
-  outdoors: Entries,
-) {
+fn mixed(room: [Entry], outdoors: [Entry]) -> MixedOffsets? {
+  with_offset = try first_of_kind(room, outdoors, has_offset: true)
+  MixedOffsets { with_offset, without: try first_of_kind(room, outdoors, has_offset: false) }
+}
+
+fn expect_as_modeled(room: [Entry], outdoors: [Entry], has_file: Bool) {
   room_file =
     room.map(entry => "{entry.time()},{mean_cells([entry])},{mean_cells([entry.own_weather()])}")
   outdoor_file = outdoors.map(entry => "{entry.time()},{mean_cells([entry])}")
   (valid, outdoor_listed) = sift_weather(outdoors)
-  for (is_averaged, has_file) in [(false, false), (true, false), (false, true), (true, true)] {
+  for is_averaged in [false, true] {
     weather = if has_file { weather_of([outdoor_file.join("\n")]) } else { none }
-    found = survey_of([room_file.join("\n")], Method { is_averaged, weather })
+    refusal: MixedOffsets? = if has_file { mixed(room, outdoors) } else { none }
+    found = survey_of([room_file.join("\n")], Method {
+      is_averaged,
+      weather,
+    }) catch MixedOffsets(e) {
+      expect refusal == e
+      continue
+    }
 
+    expect refusal is none
     (used, listed) = sift_room(room, if has_file { valid } else { none }, is_averaged)
     starts = Set.of(used.map(row => row.indoor.hour())).keys()
     expect found.hours.map(hour => "{hour}")
@@ -155,3 +174,23 @@ test "with either option, both or neither, the hours and the lists are the model
     }
   }
 }
+
+type Entries = List<Entry> where it.size <= 20
+
+test "with either option, both or neither, the hours and the lists are the model's" (
+  room: Entries,
+  outdoors: Entries,
+) {
+  expect_as_modeled(room, outdoors, has_file: false)
+  expect_as_modeled(room, outdoors, has_file: true)
+
+  // Most such files are refused, so the same moments are also tried with one kind of time.
+  expect_as_modeled(room.map(stated), outdoors.map(stated), has_file: true)
+  expect_as_modeled(room.map(unstated), outdoors.map(unstated), has_file: true)
+}
+
+fn stated(entry: Entry) -> Entry {
+  Entry { ..entry, offset: if entry.offset == :unstated { :utc } else { entry.offset } }
+}
+
+fn unstated(entry: Entry) -> Entry { Entry { ..entry, offset: :unstated } }

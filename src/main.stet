@@ -4,10 +4,12 @@ import io
 import system
 import ./chart/page
 import ./damper { Damper }
+import ./offsets { MixedOffsets, Place }
 import ./readings { Method, Readings }
 import ./report
 import ./saturation { Table }
 import ./setup
+import ./sheet { Flaw }
 import ./survey { Survey }
 import ./wall
 import ./weather { Weather }
@@ -44,6 +46,18 @@ data Failure { exit_code: u8, message: Text }
 
 fn bad_input(file: cli.File, reason: Str) -> Failure {
   Failure { exit_code: 2, message: "{file.text()}: {reason}" }
+}
+
+fn mixed_offsets(options: Options, mixed: MixedOffsets) -> Failure {
+  (has_one, has_none) = (describe(options, mixed.with_offset), describe(options, mixed.without))
+  message = "{has_one} has a time with an offset, but {has_none} has one without. "
+    + "With --outdoor, give every time an offset, or none"
+  Failure { exit_code: 2, message }
+}
+
+fn describe(options: Options, place: Place) -> Text {
+  file = if place.is_outdoor { options.outdoor else panic("it was read") } else { options.readings }
+  "{file.text()}: line {place.line}"
 }
 
 fn read_input(file: cli.File) -> List<u8> {
@@ -96,7 +110,10 @@ fn read_survey(options: Options) -> Survey {
   weather = options.outdoor.map(file => read_weather(file, saturation))
   method = Method { is_averaged: options.average, weather }
   log = Readings.read(log_file, saturation, method) catch e {
-    fail bad_input(options.readings, "{e}")
+    fail match e {
+      Flaw(flaw) => bad_input(options.readings, "{flaw}")
+      MixedOffsets(mixed) => mixed_offsets(options, mixed)
+    }
   }
 
   fitted = options.damper_step.map(step => Damper { step })

@@ -662,10 +662,68 @@ test "a room's local time isn't given weather by a time that has an offset" with
     2026-01-12 08:00+01:00,-6,80
     """
   expect run_on("--list --outdoor weather.csv", room, outdoor)
-    == mixed_offsets("weather.csv: line 2", "log.csv: line 2")
+    == offset_refusal("weather.csv: line 2", "log.csv: line 2")
 }
 
-fn mixed_offsets(has_one: Str, has_none: Str) -> CommandResult {
+test "a row counts toward mixed offsets though it's a repeat, or has no weather" with scenarios {
+  (room, outdoor, has_one, has_none) = each(
+    ("07:00+01:00", "06:00Z 06:00", "log.csv: line 2", "weather.csv: line 3"),
+    ("07:00 07:00Z", "07:00", "log.csv: line 3", "log.csv: line 2"),
+    ("07:00Z 12:00", "07:00Z", "log.csv: line 2", "log.csv: line 3"),
+    ("07:00Z 12:00", "", "log.csv: line 2", "log.csv: line 3"),
+    ("", "07:00 12:00Z", "weather.csv: line 3", "weather.csv: line 2"),
+  )
+  flag = each("", "--average")
+  with_tool(() => {
+    write_file("log.csv", "time,indoor_c,indoor_rh\n{rows_at(room)}")
+    write_file("weather.csv", "time,outdoor_c,outdoor_rh\n{rows_at(outdoor)}")
+    expect run_command("{command} --outdoor weather.csv {flag}")
+      == offset_refusal(has_one, has_none)
+    expect read_file("chart.svg") is none
+  })
+}
+
+fn rows_at(times: Str) -> Text {
+  times.words().map(time => "2026-01-12 {time},21,58\n").join("")
+}
+
+test "a row with a bad cell doesn't count toward mixed offsets" with scenarios {
+  room = """
+    time,indoor_c,indoor_rh
+    2026-01-12 07:00+01:00,21,60
+    2026-01-12 08:00,21,
+    """
+  outdoor = """
+    time,outdoor_c,outdoor_rh
+    2026-01-12T06:00Z,-9,80
+    2026-01-12 07:00,-6,120
+    """
+  stdout = """
+    Comfortable              1  100.0%
+    Let in outdoor air       0    0.0%
+    Heat                     0    0.0%
+    Cool                     0    0.0%
+    Dry                      0    0.0%
+    Humidify                 0    0.0%
+    Heat and dry             0    0.0%
+    Heat and humidify        0    0.0%
+    Cool and dry             0    0.0%
+    Cool and humidify        0    0.0%
+    Valid hours              1
+
+    Condensation risk        1
+    Rows left off            1
+      line 3: indoor_rh is missing
+    Outdoor left off         1
+      line 3: outdoor_rh "120" isn't between 0 and 100%
+
+    2026-01-12 07:00+01:00: 21 °C and 60% indoors, -9 °C and 80% outdoors. Comfortable. Condensation risk on a wall at 12.00 °C.
+
+    """
+  expect run_on("--list --outdoor weather.csv", room, outdoor) == CommandResult { stdout }
+}
+
+fn offset_refusal(has_one: Str, has_none: Str) -> CommandResult {
   refusal(
     "{has_one} has a time with an offset, but {has_none} has one without. "
       + "With --outdoor, give every time an offset, or none"

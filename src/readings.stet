@@ -1,8 +1,9 @@
 // Sorts the rows of a sensor log into possible readings and ones that are left off.
+import ./offsets { MixedOffsets, Offsets, find_mixed }
 import ./sample { Sample, read_sample }
 import ./saturation { Table }
 import ./sheet { Flaw, Row, Sheet, lines_below_header }
-import ./stamp { read_stamp }
+import ./stamp { Stamp, read_stamp }
 import ./timeline { Timeline, overlap }
 import ./weather { Weather }
 
@@ -55,6 +56,17 @@ pub spec fn Readings.follows(self, method: Method) -> Bool {
   }
 }
 
+// A time with an offset and one without can't be compared, so they never decide a row's weather.
+spec fn Readings.has_one_kind_of_time(self, method: Method) -> Bool {
+  if method.weather is some(given) {
+    every reading in @valid {
+      every other in given.valid { other.has_offset == reading.has_offset }
+    }
+  } else {
+    true
+  }
+}
+
 // Each of these lines is either used or listed, once, and no other line is.
 spec fn Readings.accounts_for(self, lines: [Int]) -> Bool {
   is_permutation(@valid.map(reading => reading.line) + @left_off.map(flaw => flaw.line), lines)
@@ -92,10 +104,27 @@ spec fn are_read_from(
 }
 
 spec fn reading_in(log: Sheet, row: Row, saturation: Table, method: Method) -> Reading? {
-  read_row(log, row, saturation, method) catch _ { return none }
+  add_weather(read_indoors(log, row, saturation), log, row, saturation, method) catch _ {
+    return none
+  }
 }
 
-// Fails only for a bad header.
+// Whether a row whose own cells are valid has this kind of time, even if it's then left off.
+spec fn has_kind(log: Sheet, rows: [Row], saturation: Table, has_offset: Bool) -> Bool {
+  any row in rows { stamp_in(log, row, saturation)?.has_offset == has_offset }
+}
+
+spec fn stamp_in(log: Sheet, row: Row, saturation: Table) -> Stamp? {
+  read_indoors(log, row, saturation).when catch _ { return none }
+}
+
+spec fn mixes_offsets(log: Sheet, saturation: Table, method: Method) -> Bool {
+  method.weather is some(given) and every has_offset in [true, false] {
+    has_kind(log, log.rows, saturation, has_offset) or given.offsets.line(has_offset) is not none
+  }
+}
+
+// Fails for a bad header, or if there's an outdoor file and only some times have an offset.
 pub fn Readings.read(file: [u8], saturation: Table, method: Method = Method {}) -> Readings {
   proved require method.is_possible(saturation)
   claim if succeeds { result.accounts_for(lines_below_header(file)) }
@@ -106,15 +135,14 @@ pub fn Readings.read(file: [u8], saturation: Table, method: Method = Method {}) 
   claim if succeeds { result.follows(method) }
   claim if succeeds { has_no_clash(result.valid, method.is_averaged) }
 
-  // A time with an offset and one without can't be compared, so none is to choose a row's weather.
-  claim if succeeds and method.weather is some(given) {
-    every reading in result.valid {
-      every other in given.valid { other.has_offset == reading.has_offset }
-    }
-  }
+  claim if succeeds { result.has_one_kind_of_time(method) }
 
   claim if Sheet.read(file, method.columns()) returns log {
-    succeeds and are_read_from(result.valid, log, log.rows, saturation, method)
+    if mixes_offsets(log, saturation, method) {
+      fails MixedOffsets
+    } else {
+      succeeds and are_read_from(result.valid, log, log.rows, saturation, method)
+    }
   }
 
   sift(Sheet.read(file, method.columns()), saturation, method)
@@ -122,15 +150,22 @@ pub fn Readings.read(file: [u8], saturation: Table, method: Method = Method {}) 
 
 fn sift(log: Sheet, saturation: Table, method: Method) -> Readings {
   proved require method.is_possible(saturation)
-  claim result.valid.size + result.left_off.size == log.rows.size
-  claim result.accounts_for(log.rows.map(row => row.line))
-  claim every reading in result.valid { reading.is_possible(saturation) }
-  claim result.follows(method)
-  claim has_no_clash(result.valid, method.is_averaged)
-  claim are_read_from(result.valid, log, log.rows, saturation, method)
+  claim if mixes_offsets(log, saturation, method) { fails MixedOffsets } else { succeeds }
+  claim if succeeds { result.valid.size + result.left_off.size == log.rows.size }
+  claim if succeeds { result.accounts_for(log.rows.map(row => row.line)) }
+  claim if succeeds {
+    every reading in result.valid { reading.is_possible(saturation) }
+  }
+
+  claim if succeeds { result.follows(method) }
+  claim if succeeds { has_no_clash(result.valid, method.is_averaged) }
+  claim if succeeds { result.has_one_kind_of_time(method) }
+  claim if succeeds {
+    are_read_from(result.valid, log, log.rows, saturation, method)
+  }
 
   var valid = List<Reading>(), left_off = List<Flaw>()
-  var taken = Timeline(), line_at = Map<Int, Int>()
+  var taken = Timeline(), line_at = Map<Int, Int>(), offsets = Offsets {}
   for at, row in log.rows {
     // Each row so far is used or is listed.
     invariant is_permutation(
@@ -155,9 +190,23 @@ fn sift(log: Sheet, saturation: Table, method: Method) -> Readings {
     // No good row so far was left off without cause.
     invariant are_read_from(valid, log, log.rows[..at], saturation, method)
 
-    valid.push(read_new_row(log, row, saturation, method, edit taken, edit line_at)) catch flaw {
+    // `offsets` has just the kinds of time in the rows so far.
+    invariant every has_offset in [true, false] {
+      (offsets.line(has_offset) is not none)
+        == has_kind(log, log.rows[..at], saturation, has_offset)
+    }
+
+    invariant every kept in valid { offsets.line(kept.has_offset) is not none }
+
+    valid.push(
+      read_new_row(log, row, saturation, method, edit taken, edit line_at, edit offsets)
+    ) catch flaw {
       left_off.push(flaw)
     }
+  }
+
+  if method.weather is some(given) and find_mixed(offsets, given.offsets) is some(mixed) {
+    fail mixed
   }
 
   outdoor_left_off = method.weather?.left_off
@@ -173,8 +222,11 @@ fn read_new_row(
   method: Method,
   edit taken: Timeline,
   edit line_at: Map<Int, Int>,
+  edit offsets: Offsets,
 ) -> Reading {
-  reading = read_row(log, row, saturation, method)
+  own = read_indoors(log, row, saturation)
+  offsets.note(own.when.has_offset, row.line)
+  reading = add_weather(own, log, row, saturation, method)
   if method.is_averaged and line_at.get(reading.second) is some(line) {
     fail log.cell(row, "time").flaw("repeats the time of line {line}")
   }
@@ -189,30 +241,35 @@ fn read_new_row(
   reading
 }
 
-fn read_row(log: Sheet, row: Row, saturation: Table, method: Method) -> Reading {
-  claim if succeeds and method.is_possible(saturation) { result.is_possible(saturation) }
+// What a row says about the room.
+data Indoors { time: Text, when: Stamp, sample: Sample }
+
+fn read_indoors(log: Sheet, row: Row, saturation: Table) -> Indoors {
+  claim if succeeds { result.sample.is_possible(saturation) }
+  claim if fails Flaw(flaw) { flaw.line == row.line }
+
+  time = log.cell(row, "time")
+  Indoors {
+    time: time.text,
+    when: read_stamp(time),
+    sample: read_sample(log, row, "indoor", saturation),
+  }
+}
+
+fn add_weather(own: Indoors, log: Sheet, row: Row, saturation: Table, method: Method) -> Reading {
+  claim if succeeds and method.is_possible(saturation) { result.outdoor.is_possible(saturation) }
   claim if succeeds and method.weather is some(given) { result.has_nearest(given) }
   claim if succeeds { result.line == row.line }
   claim if fails Flaw(flaw) { flaw.line == row.line }
 
-  time = log.cell(row, "time")
-  when = read_stamp(time)
-  indoor = read_sample(log, row, "indoor", saturation)
+  Stamp { second, hour, has_offset } = own.when
   outdoor = match method.weather {
     none => read_sample(log, row, "outdoor", saturation)
-    some(given) => given.nearest(when.second)?.outdoor
-      else fail time.flaw("has no outdoor reading within an hour")
+    some(given) => given.nearest(second)?.outdoor
+      else fail log.cell(row, "time").flaw("has no outdoor reading within an hour")
   }
 
-  Reading {
-    line: row.line,
-    second: when.second,
-    hour: when.hour,
-    has_offset: when.has_offset,
-    time: time.text,
-    indoor,
-    outdoor,
-  }
+  Reading { line: row.line, second, hour, has_offset, time: own.time, indoor: own.sample, outdoor }
 }
 
 // Each hour's rows. Hours come in the order of their first rows.

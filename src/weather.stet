@@ -1,4 +1,5 @@
 // Outdoor readings from a file of their own, and which of them goes with a moment indoors.
+import ./offsets { Offsets }
 import ./sample { Sample, read_sample }
 import ./saturation { Table }
 import ./sheet { Flaw, Row, Sheet, lines_below_header }
@@ -9,7 +10,12 @@ const max_gap_seconds = 3600
 
 pub data Observation { line: Int, second: Int, has_offset: Bool, outdoor: Sample }
 
-pub type Weather { pub readonly valid: List<Observation>, pub readonly left_off: List<Flaw> }
+pub type Weather {
+  pub readonly valid: List<Observation>,
+  pub readonly left_off: List<Flaw>,
+  pub readonly offsets: Offsets,  // counts repeats too
+}
+  claim every kept in @valid { @offsets.line(kept.has_offset) is not none }
   claim @valid.strictly_sorted((a, b) => a.second < b.second)
 
 pub spec fn Weather.is_possible(self, saturation: Table) -> Bool {
@@ -33,6 +39,15 @@ spec fn are_read_from(valid: [Observation], log: Sheet, rows: [Row], saturation:
     }
 }
 
+// A kind of time is noted exactly when a good row has it.
+spec fn are_noted_from(offsets: Offsets, log: Sheet, rows: [Row], saturation: Table) -> Bool {
+  every has_offset in [true, false] {
+    (offsets.line(has_offset) is not none) == any row in rows {
+      observation_in(log, row, saturation)?.has_offset == has_offset
+    }
+  }
+}
+
 spec fn observation_in(log: Sheet, row: Row, saturation: Table) -> Observation? {
   read_row(log, row, saturation) catch _ { return none }
 }
@@ -42,7 +57,9 @@ pub fn Weather.read(file: [u8], saturation: Table) -> Weather {
   claim if succeeds { result.accounts_for(lines_below_header(file)) }
   claim if succeeds { result.is_possible(saturation) }
   claim if Sheet.read(file, columns) returns log {
-    succeeds and are_read_from(result.valid, log, log.rows, saturation)
+    succeeds
+      and are_read_from(result.valid, log, log.rows, saturation)
+      and are_noted_from(result.offsets, log, log.rows, saturation)
   }
 
   sift(Sheet.read(file, columns), saturation)
@@ -52,8 +69,10 @@ fn sift(log: Sheet, saturation: Table) -> Weather {
   claim result.accounts_for(log.rows.map(row => row.line))
   claim result.is_possible(saturation)
   claim are_read_from(result.valid, log, log.rows, saturation)
+  claim are_noted_from(result.offsets, log, log.rows, saturation)
 
-  var valid = List<Observation>(), left_off = List<Flaw>(), line_at = Map<Int, Int>()
+  var valid = List<Observation>(), left_off = List<Flaw>()
+  var line_at = Map<Int, Int>(), offsets = Offsets {}
   for at, row in log.rows {
     // Each row so far is valid or is listed.
     invariant is_permutation(
@@ -73,11 +92,17 @@ fn sift(log: Sheet, saturation: Table) -> Weather {
     invariant are_read_from(valid, log, log.rows[..at], saturation)
     invariant every kept in valid { kept.outdoor.is_possible(saturation) }
 
-    valid.push(read_new_row(log, row, saturation, edit line_at)) catch flaw { left_off.push(flaw) }
+    // `offsets` has just the kinds of time in the good rows so far.
+    invariant are_noted_from(offsets, log, log.rows[..at], saturation)
+    invariant every kept in valid { offsets.line(kept.has_offset) is not none }
+
+    valid.push(read_new_row(log, row, saturation, edit line_at, edit offsets)) catch flaw {
+      left_off.push(flaw)
+    }
   }
 
   valid.sort_by_int(kept => kept.second)
-  Weather { valid, left_off }
+  Weather { valid, left_off, offsets }
 }
 
 // The first valid row at each second is kept, and is noted in `line_at`.
@@ -86,8 +111,10 @@ fn read_new_row(
   row: Row,
   saturation: Table,
   edit line_at: Map<Int, Int>,
+  edit offsets: Offsets,
 ) -> Observation {
   observation = read_row(log, row, saturation)
+  offsets.note(observation.has_offset, row.line)
   if line_at.get(observation.second) is some(line) {
     fail log.cell(row, "time").flaw("repeats the time of line {line}")
   }
