@@ -729,3 +729,80 @@ fn offset_refusal(has_one: Str, has_none: Str) -> CommandResult {
       + "With --outdoor, give every time an offset, or none"
   )
 }
+
+test "a sensor's dropout is listed, and stays out of its hour's means" with scenarios {
+  room = """
+    time,indoor_c,indoor_rh,outdoor_c,outdoor_rh
+    2026-01-12 07:00,22,45,0,80
+    2026-01-12 07:10,0,0,0,80
+    2026-01-12 07:10,22,45,0,80
+    2026-01-12 08:00,22,0.004,0,80
+    2026-01-12 08:10,22,-0.01,0,80
+    2026-01-12 08:20,28,35,0,0.0
+    2026-01-12 09:00,22,0.01,0,80
+    """
+  stdout = """
+    Comfortable              1   50.0%
+    Let in outdoor air       0    0.0%
+    Heat                     0    0.0%
+    Cool                     0    0.0%
+    Dry                      0    0.0%
+    Humidify                 1   50.0%
+    Heat and dry             0    0.0%
+    Heat and humidify        0    0.0%
+    Cool and dry             0    0.0%
+    Cool and humidify        0    0.0%
+    Valid hours              2
+
+    Condensation risk        0
+    Rows used                3
+    Rows left off            4
+      line 3: indoor_rh "0" looks like a sensor dropout
+      line 5: indoor_rh "0.004" looks like a sensor dropout
+      line 6: indoor_rh "-0.01" isn't between 0 and 100%
+      line 7: outdoor_rh "0.0" looks like a sensor dropout
+
+    2026-01-12 07:00 (2 rows): 22 °C and 45% indoors, 0 °C and 80% outdoors. Comfortable.
+    2026-01-12 09:00: 22 °C and 0.01% indoors, 0 °C and 80% outdoors. Humidify: +4.999 g/kg.
+
+    """
+  expect run_on("--list --average", room) == CommandResult { stdout }
+}
+
+test "a dropout in the outdoor file is no row's weather" with scenarios {
+  room = """
+    time,indoor_c,indoor_rh,outdoor_c,outdoor_rh
+    2026-07-10 12:00,28,35,0,0
+    2026-07-10 15:00,28,35,0,0
+    """
+  outdoor = """
+    time,outdoor_c,outdoor_rh
+    2026-07-10 12:00,0,0
+    2026-07-10 12:30,32,30
+    2026-07-10 15:00,0,0
+    """
+  stdout = """
+    Comfortable              0    0.0%
+    Let in outdoor air       0    0.0%
+    Heat                     0    0.0%
+    Cool                     1  100.0%
+    Dry                      0    0.0%
+    Humidify                 0    0.0%
+    Heat and dry             0    0.0%
+    Heat and humidify        0    0.0%
+    Cool and dry             0    0.0%
+    Cool and humidify        0    0.0%
+    Valid hours              1
+
+    Condensation risk        0
+    Rows left off            1
+      line 3: time "2026-07-10 15:00" has no outdoor reading within an hour
+    Outdoor left off         2
+      line 2: outdoor_rh "0" looks like a sensor dropout
+      line 4: outdoor_rh "0" looks like a sensor dropout
+
+    2026-07-10 12:00: 28 °C and 35% indoors, 32 °C and 30% outdoors. Cool: -2.00 °C.
+
+    """
+  expect run_on("--list --outdoor weather.csv", room, outdoor) == CommandResult { stdout }
+}
