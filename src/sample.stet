@@ -13,8 +13,9 @@ pub Sample is Shown {
   }
 }
 
+// No real air is at 0%.
 pub spec fn Sample.is_possible(self, saturation: Table) -> Bool {
-  0 <= @humidity <= 100
+  0 < @humidity <= 100
     and saturation.covers(@air.temperature)
     and @air.water <= saturation.capacity(@air.temperature)
     and @air == saturation.air_at(@air.temperature, @humidity)
