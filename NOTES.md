@@ -12,8 +12,9 @@
 2. I'm told to air the room only if some mix of indoor and outdoor air is in the comfort zone.
 3. A comfortable hour gets no remedy, and any other hour gets one that would really fix it. Its
    amount is never too little.
-4. An impossible reading is never drawn or counted. Every room row that isn't blank is either used
-   in exactly one hour or listed, and no listed row of either file affects any hour.
+4. An impossible reading, such as one at 0% humidity, is never drawn or counted. Every room row that
+   isn't blank is either used in exactly one hour or listed, and no listed row of either file affects
+   any hour.
 5. An hour is marked for condensation exactly when, in one of its rows, the wall is at or below the
    air's dew point. So averaging never hides or invents condensation.
 6. The chart never overwrites a file that I named as an input.

@@ -64,6 +64,10 @@ long as each line is valid CSV in UTF-8.
 | `--saturation` | `temp_c`, `g_per_kg` | The most water that a kilogram of dry air holds. The example is for sea level. |
 | `--comfort` | `temp_c`, and `rh` or `g_per_kg` | The polygon's corners, in order. It may be concave. |
 
+A humidity that rounds to 0.00% is impossible, indoors or outdoors, in either log. Its row is left
+off, as `indoor_rh "0" looks like a sensor dropout`. Readings of 0.01% or 0 °C are valid, and so is a
+zone's corner at 0%.
+
 ## Remedies
 An hour gets the first of these that ends in the comfort zone:
 1. Nothing, since it's comfortable.
@@ -94,7 +98,8 @@ are only tested. The proofs are about runs that finish, and don't rule out a cra
   used row, or their hours overlap only in part.
 - An hour's temperatures and humidities are the means of just its own used rows, to the nearest 0.01,
   with halves away from zero. Without `--average`, it has one row.
-- No used row or valid hour has a humidity outside 0 to 100%, or a temperature outside the table.
+- No used row has a humidity of 0% or less or over 100%, or a temperature outside the table, indoors
+  or outdoors. For an hour's means, that's checked on every call.
 - Air's capacity is on the straight line between the table's rows, and a reading's water content is
   what its humidity amounts to, both within 0.001 g/kg.
 

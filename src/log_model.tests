@@ -15,8 +15,9 @@ table Offset | text: Str | seconds: Int {
 // With so few moments, rows often repeat, tie, or are just an hour apart.
 type HalfHour = Int where 0 <= it <= 6
 type Tens = Int where 0 <= it <= 4
+type Dampness = Int where -1 <= it <= 4  // The lowest is a dropout, and the highest is over 100%.
 
-data Entry { half_hour: HalfHour, is_late: Bool, offset: Offset, warmth: Tens, dampness: Tens }
+data Entry { half_hour: HalfHour, is_late: Bool, offset: Offset, warmth: Tens, dampness: Dampness }
 
 fn Entry.second(self) -> Int {
   @half_hour * 1800 + if @is_late { 1 } else { 0 }
@@ -32,8 +33,12 @@ fn Entry.time(self) -> Text {
 
 // These are in hundredths, and make means that end in a half, on both sides of zero.
 fn Entry.degrees(self) -> Int { @warmth * 1001 - 1500 }
-fn Entry.percent(self) -> Int { @dampness * 2501 + 2000 }
-fn Entry.is_possible(self) -> Bool { @percent() <= 10_000 }
+
+fn Entry.percent(self) -> Int {
+  if @dampness < 0 { 0 } else { @dampness * 2501 + 2000 }
+}
+
+fn Entry.is_possible(self) -> Bool { 0 < @percent() <= 10_000 }
 
 fn mean_cells(entries: [Entry]) -> Text {
   degrees = Degrees.units(mean(entries.map(entry => entry.degrees())))
@@ -65,7 +70,13 @@ fn describe(rows: [Used]) -> Text {
 }
 
 fn impossible(entry: Entry, line: Int, place: Str) -> Text {
-  "line {line}: {place}_rh \"{Percent.units(entry.percent())}\" isn't between 0 and 100%"
+  complaint = if entry.percent() == 0 {
+    "looks like a sensor dropout"
+  } else {
+    "isn't between 0 and 100%"
+  }
+
+  "line {line}: {place}_rh \"{Percent.units(entry.percent())}\" {complaint}"
 }
 
 // Returns the valid rows, and the list of the others.

@@ -5,7 +5,7 @@ fn flaws(rows: [Str], method: Method = Method {}) -> List<Text> {
 }
 
 test "a row becomes two points on the chart" {
-  expect Readings.read(log_of(["2026-01-05 07:00,20,100,-20,0"]), sea_level()).valid == [
+  expect Readings.read(log_of(["2026-01-05 07:00,20,100,-20,0.01"]), sea_level()).valid == [
     Reading {
       line: 2,
       second: 1_767_596_400,
@@ -13,7 +13,7 @@ test "a row becomes two points on the chart" {
       has_offset: false,
       time: "2026-01-05 07:00",
       indoor: Sample { air: point(20, 14.76), humidity: 100 },
-      outdoor: Sample { air: point(-20, 0), humidity: 0 },
+      outdoor: Sample { air: point(-20, 0), humidity: 0.01 },
     },
   ]
 }
@@ -37,6 +37,19 @@ test "impossible readings are listed" {
       `line 7: time "2026-02-30 05:00" isn't a time such as 2026-01-31 14:00`,
       "line 8: expected 5 cells, but found 6",
     ]
+}
+
+test "a humidity that rounds to 0.00% is a dropout, indoors or outdoors, and is quoted as written" {
+  zero = each("0", "0.00", "-0", "+0", "0.0049", "-0.0049", "1e-9")
+  expect flaws(["2026-01-05 00:00,21,{zero},5,80", "2026-01-05 01:00,21,40,5,{zero}"]) == [
+    "line 2: indoor_rh \"{zero}\" looks like a sensor dropout",
+    "line 3: outdoor_rh \"{zero}\" looks like a sensor dropout",
+  ]
+}
+
+test "a humidity that rounds away from zero isn't a dropout, and nor is 0 °C" {
+  expect flaws(["2026-01-05 00:00,0,0.005,0,0.01", "2026-01-05 01:00,21,-0.005,5,80"])
+    == [`line 3: indoor_rh "-0.005" isn't between 0 and 100%`]
 }
 
 test "an hour counts once, however it's written" {

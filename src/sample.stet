@@ -4,7 +4,10 @@ import ./saturation { Table }
 import ./setup { covered_temperature }
 import ./sheet { Row, Sheet }
 
-pub data Sample { air: Air, humidity: Humidity }
+// No real air is at 0%, but a logger may write that when its sensor drops out.
+pub type MeasuredHumidity = Humidity where it > 0
+
+pub data Sample { air: Air, humidity: MeasuredHumidity }
 
 pub Sample is Shown {
   fn text(self) -> Text {
@@ -13,7 +16,6 @@ pub Sample is Shown {
   }
 }
 
-// No real air is at 0%.
 pub spec fn Sample.is_possible(self, saturation: Table) -> Bool {
   0 < @humidity <= 100
     and saturation.covers(@air.temperature)
@@ -25,7 +27,8 @@ pub fn read_sample(log: Sheet, row: Row, place: Str, saturation: Table) -> Sampl
   claim if succeeds { result.is_possible(saturation) }
 
   temperature = covered_temperature(log.cell(row, "{place}_c"), saturation)
-  humidity = log.cell(row, "{place}_rh").humidity()
+  cell = log.cell(row, "{place}_rh")
+  humidity = MeasuredHumidity.of(cell.humidity()) else fail cell.flaw("looks like a sensor dropout")
   Sample { air: saturation.air_at(temperature, humidity), humidity }
 }
 

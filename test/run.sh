@@ -5,7 +5,8 @@ set -eu
 printf 'temp_c,g_per_kg\n-20,0.64\n0,3.79\n10,7.66\n20,14.76\n30,27.33\n40,49.14\n' > table.csv
 printf 'temp_c,rh\n20,30\n26,30\n26,60\n20,60\n' > zone.csv
 
-# 80,640 rows, of which every thousandth has an impossible humidity.
+# 80,640 rows, of which every thousandth has a humidity over 100%. Of the rest, 798 have a dropout
+# indoors, and 823 more have one outdoors.
 awk 'BEGIN {
   print "time,indoor_c,indoor_rh,outdoor_c,outdoor_rh"
   for (y = 2017; y <= 2026; y++) for (m = 1; m <= 12; m++) for (d = 1; d <= 28; d++)
@@ -22,13 +23,15 @@ expect_equal() {
   [ "$2" -eq "$3" ] || { echo "$1: expected $2, but got $3"; exit 1; }
 }
 
-expect_equal "the report's total" 80560 "$(head -n 10 report | tr -d , | awk '{ n += $(NF - 1) } END { print n }')"
+expect_equal "the report's total" 78939 "$(head -n 10 report | tr -d , | awk '{ n += $(NF - 1) } END { print n }')"
 expect_equal "rows listed" 80 "$(grep -c 'indoor_rh "104"' report)"
-expect_equal "hours drawn" 80560 "$(grep -c '<title>20' chart.svg)"
+expect_equal "indoor dropouts" 798 "$(grep -c 'indoor_rh "0" looks like a sensor dropout' report)"
+expect_equal "outdoor dropouts" 823 "$(grep -c 'outdoor_rh "0" looks like a sensor dropout' report)"
+expect_equal "hours drawn" 78939 "$(grep -c '<title>20' chart.svg)"
 
 # With a damper, every hour is still drawn, and the shares given are just its four settings.
 "$PROGRAM" log.csv --saturation table.csv --comfort zone.csv -o chart.svg --damper-step 30 --list > report
-expect_equal "hours drawn with a damper" 80560 "$(grep -c '<title>20' chart.svg)"
+expect_equal "hours drawn with a damper" 78939 "$(grep -c '<title>20' chart.svg)"
 printf 'outdoor air: %s%%\n' 100 30 60 90 > settings
 for output in report chart.svg; do
   grep -o 'outdoor air: [^%]*%' $output | LC_ALL=C sort -u | cmp - settings

@@ -172,7 +172,7 @@ test "an averaged hour has one mark, at its means, with one ring for all its wet
   rows: [Str] = [
     "2026-01-05 07:40,20,90,0,80",
     "2026-01-05 07:00,24,90,4,60",
-    "2026-01-05 07:20,22,0,2,70",
+    "2026-01-05 07:20,22,0.01,2,70",
   ]
   svg = picture_of(survey_of(rows, averaged()))
   axes = Axes.read(svg)
