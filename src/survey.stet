@@ -71,6 +71,13 @@ pub fn Survey.new(
     }
   }
 
+  // One row at 100% indoors is enough, whatever the weather and the wall.
+  claim every hour in result.hours {
+    every row in hour.rows {
+      if row.indoor.humidity == 100 { hour.is_at_risk() }
+    }
+  }
+
   hours = log.by_hour().map(rows => Hour(rows, saturation, zone, wall_factor, damper))
   Survey {
     saturation,

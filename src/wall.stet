@@ -16,6 +16,9 @@ pub fn Wall.between(indoor: Air, outdoor: Temperature, factor: Factor, saturatio
   claim result.is_wet == (indoor.water >= saturation.capacity(result.surface))
   claim result.follows_from(indoor, outdoor, factor, saturation)
 
+  // Whatever the weather, air that can hold no more water condenses on something in the room.
+  claim if indoor.water >= saturation.capacity(indoor.temperature) { result.is_wet }
+
   above_outdoor = ((indoor.temperature - outdoor) * factor.units).div(Fraction(1).units, :half_up)
   surface: Temperature = outdoor + above_outdoor
   Wall { surface, is_wet: indoor.water >= saturation.capacity(surface) }
