@@ -16,7 +16,8 @@
    isn't blank is either used in exactly one hour or listed, and no listed row of either file affects
    any hour.
 5. An hour is marked for condensation exactly when, in one of its rows, the wall is at or below the
-   air's dew point. So averaging never hides or invents condensation.
+   air's dew point. So averaging never hides or invents condensation. A used row whose indoor air is
+   saturated is always at risk.
 6. The chart never overwrites a file that I named as an input.
 7. With `--outdoor`, each row used is judged by the nearest valid weather, never more than an hour
    away. A time that has an offset is never compared with one that has none to find it.
@@ -66,7 +67,6 @@
   much would go right through a tip of the zone, it says so, as in "almost 33.4% outdoor air".
 - With `--damper-step`, a share is instead the lowest setting whose mix is in the zone, and never
   says "almost". If there's no such setting, the hour is judged as if no mix were in the zone.
-- A wall's temperature is estimated from the indoor and outdoor temperatures.
 - Condensation risk is counted apart from the remedies, so a comfortable hour can have it too.
 
 **The table and the zone**

@@ -76,8 +76,9 @@ An hour gets the first of these that ends in the comfort zone:
 3. One of heating, cooling, drying and humidifying.
 4. Heating or cooling, together with drying or humidifying.
 
-The coldest wall is taken to be at `outdoor + factor × (indoor − outdoor)`. `--wall-factor` is 0.7
-by default. Use about 0.5 for an uninsulated corner, or 0.9 for a well insulated wall.
+The coldest wall is taken to be at `outdoor + factor × (indoor − outdoor)`, or at the room's own
+temperature if that's colder, row by row. So saturated air is at risk in any weather. `--wall-factor`
+is 0.7 by default. Use about 0.5 for an uninsulated corner, or 0.9 for a well insulated wall.
 
 The exit code is 0 even if some rows were left off, 1 if no hour was valid, 2 for an option or an
 input that can't be used, and 3 if the output couldn't be written. With 2, only the message is
@@ -130,8 +131,9 @@ are only tested. The proofs are about runs that finish, and don't rule out a cra
 - If both the room and the outdoors are wetter than the whole zone, the remedy includes drying.
 
 **Walls**
-- Each row's wall follows the formula above, to the nearest 0.01 °C, from that row's own readings
-  and `--wall-factor`. It's never colder or warmer than both the room and the outdoors.
+- Each row's wall follows the rule above, to the nearest 0.01 °C, from that row's own readings and
+  `--wall-factor`. It's never warmer than the room, or colder than both the room and the outdoors.
+- An hour is always at risk if one of its used rows is at 100% indoors.
 - A row is at risk exactly when its wall is at or below the dew point that the table gives its air.
 - Within the table's temperatures, a warning is never taken away by colder weather, by more water in
   the air, or by a colder room with the same water content (not the same relative humidity).

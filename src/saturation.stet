@@ -103,6 +103,7 @@ pub fn Table.air_at(self, temperature: Temperature, humidity: Humidity) -> Air {
   require @covers(temperature)
   claim result.temperature == temperature and result.water <= @capacity(temperature)
   claim has_humidity(result.water, @capacity(temperature), humidity)
+  claim if humidity == 100 { result.water == @capacity(temperature) }
 
   Air { temperature, water: water_content(@capacity(temperature), humidity) }
 }

@@ -79,6 +79,10 @@ pub fn Survey.new(
   }
 
   hours = log.by_hour().map(rows => Hour(rows, saturation, zone, wall_factor, damper))
+  prove every hour in hours {
+    every row in hour.rows { row.is_possible(saturation) }
+  }
+
   Survey {
     saturation,
     zone,
@@ -106,6 +110,11 @@ fn Hour.new(
   factor: Factor,
   damper: Damper?,
 ) -> Hour {
+  claim result.has_its_rows_walls(factor, saturation)
+  claim every row in result.rows {
+    if row.is_possible(saturation) and row.indoor.humidity == 100 { result.is_at_risk() }
+  }
+
   reading = Reading.mean(rows, saturation)
   advice = advise(zone, reading.indoor.air, reading.outdoor.air, damper)
   walls =

@@ -12,7 +12,7 @@ pub data Wall { surface: Temperature, is_wet: Bool }
 
 pub fn Wall.between(indoor: Air, outdoor: Temperature, factor: Factor, saturation: Table) -> Wall {
   require saturation.covers(indoor.temperature), saturation.covers(outdoor)
-  claim min(indoor.temperature, outdoor) <= result.surface <= max(indoor.temperature, outdoor)
+  claim min(indoor.temperature, outdoor) <= result.surface <= indoor.temperature
   claim result.is_wet == (indoor.water >= saturation.capacity(result.surface))
   claim result.follows_from(indoor, outdoor, factor, saturation)
 
@@ -20,12 +20,13 @@ pub fn Wall.between(indoor: Air, outdoor: Temperature, factor: Factor, saturatio
   claim if indoor.water >= saturation.capacity(indoor.temperature) { result.is_wet }
 
   above_outdoor = ((indoor.temperature - outdoor) * factor.units).div(Fraction(1).units, :half_up)
-  surface: Temperature = outdoor + above_outdoor
+  surface: Temperature = min(outdoor + above_outdoor, indoor.temperature)
+  proof colder_air_never_holds_more(saturation, surface, indoor.temperature)
   Wall { surface, is_wet: indoor.water >= saturation.capacity(surface) }
 }
 
-// The surface is the factor's mix of the two temperatures, to the nearest 0.01 °C. It's wet if air
-// that cold can hold no more water than the room's air has.
+// The surface is the factor's mix of the two temperatures, to the nearest 0.01 °C, or the room's
+// own if that's colder. It's wet if air that cold can hold no more water than the room's air has.
 pub spec fn Wall.follows_from(
   self,
   indoor: Air,
@@ -33,7 +34,8 @@ pub spec fn Wall.follows_from(
   factor: Factor,
   saturation: Table,
 ) -> Bool {
-  exact = indoor.temperature.units * factor.units + outdoor.units * (1000 - factor.units)
+  mix = indoor.temperature.units * factor.units + outdoor.units * (1000 - factor.units)
+  exact = min(mix, indoor.temperature.units * 1000)
   (@surface.units * 1000 - exact).abs() <= 500
     and saturation.covers(@surface)
     and @is_wet == (saturation.capacity(@surface) <= indoor.water)

@@ -13,8 +13,12 @@ test "a better wall is warmer" {
   expect Wall.between(room, -5, 1, sea_level()) == Wall { surface: 20, is_wet: false }
 }
 
-test "a wall that's warmer than the room stays dry" {
-  expect not Wall.between(sea_level().air_at(24, 100), 35, 0.7, sea_level()).is_wet
+test "when it's warmer outside, the wall is at the room's temperature, and only saturated air wets it" {
+  (saturation, factor) = (sea_level(), each(Factor(0), Factor(0.7), Factor(1)))
+  expect Wall.between(saturation.air_at(24, 100), 35, factor, saturation)
+    == Wall { surface: 24, is_wet: true }
+  expect Wall.between(saturation.air_at(24, 99.99), 35, factor, saturation)
+    == Wall { surface: 24, is_wet: false }
 }
 
 test "colder weather never takes a warning away" {
