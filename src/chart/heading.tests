@@ -1,4 +1,6 @@
 // These tests read the title back from the finished chart, and measure it by the font's own widths.
+import unicode
+import ../damper { Damper }
 import ../fixtures { mixed_day, survey_of }
 import ./page
 import ./svg_reader { Element, Svg }
@@ -12,14 +14,36 @@ const ascii_widths: [Int] = [
   278, 889, 611, 611, 611, 611, 389, 556, 333, 611, 556, 778, 556, 556, 500, 389, 280, 389, 584,
 ]
 
-fn thousandths(c: Char) -> Int { ascii_widths[Int(c) - 32] }
+// Some other characters, as a browser measured them. The last is an accent for the letter before
+// it.
+const other_widths: [(Char, Int)] = [
+  ('é', 556),
+  ('Ö', 778),
+  ('œ', 944),
+  ('—', 1000),
+  ('м', 740),
+  ('ю', 854),
+  ('Ж', 904),
+  ('Ю', 1031),
+  ('居', 1000),
+  ('😀', 1248),
+  ('\u{301}', 0),
+]
+
+fn thousandths(c: Char) -> Int {
+  other_widths.first_where(((other, _)) => other == c)?.1 else ascii_widths[Int(c) - 32]
+}
+
+fn baseline(line: Element) -> F64 { line.drop + line.number("y") }
 
 fn right_end(line: Element) -> F64 {
   ems = F64(line.text.trim().char_list().sum(thousandths)) / 1000.0
   line.number("x") + ems * line.number("font-size")
 }
 
-fn chart_with(title: Str) -> Svg { Svg.read(page.draw(survey_of(mixed_day), title)) }
+fn chart_with(title: Str) -> Svg {
+  Svg.read(page.draw(survey_of(mixed_day, damper: Damper { step: 25 }), title))
+}
 
 // The text that comes before the subtitle.
 fn title_lines(svg: Svg) -> List<Element> {
@@ -28,10 +52,52 @@ fn title_lines(svg: Svg) -> List<Element> {
   copy texts[..end]
 }
 
-const orchard_lane = "Living room and dining area, ground floor, north side, 14 Orchard Lane, January to December 2026, before the new ventilation unit"
+fn expect_shown_whole(title: Str) {
+  svg = chart_with(title)
+  lines = title_lines(svg)
+  expect lines.map(line => line.text).join("") == title
 
-test "a long title ends inside the page" {
-  svg = chart_with(orchard_lane)
-  expect title_lines(svg).map(line => line.text).join("") == orchard_lane
-  for line in title_lines(svg) { expect right_end(line) < svg.elements[0].number("width") }
+  // Each line is readable, inside the page, and below the one before it.
+  var bottom = 0.0
+  for line in lines {
+    size = line.number("font-size")
+    expect size >= 14.0 and baseline(line) - size >= bottom
+    expect line.number("x") > 0.0 and right_end(line) < svg.elements[0].number("width")
+    bottom = baseline(line) + size / 4.0
+  }
+
+  // All other text is below the title, and still on the page. None of it is over 15 pixels high.
+  others = svg.elements.filter(element => element.name == "text" and element.attributes.has("y"))
+  for other in others[lines.size..] {
+    expect bottom <= baseline(other) - 15.0
+    expect baseline(other) + 4.0 < svg.elements[0].number("height")
+  }
+}
+
+test "a long title is shown whole" {
+  expect_shown_whole(
+    "Living room and dining area, ground floor, north side, 14 Orchard Lane, January to December "
+      + "2026, before the new ventilation unit"
+  )
+}
+
+fn letter(code: Int) -> Text {
+  if code < ascii_widths.size {
+    "{Char(u8(code + 32))}"
+  } else {
+    "{other_widths[code - ascii_widths.size].0}"
+  }
+}
+
+test "so is any character, 200 times over" {
+  expect_shown_whole(letter(each(0..ascii_widths.size + other_widths.size)).repeat(200))
+}
+
+type Code = Int where 0 <= it < ascii_widths.size + other_widths.size
+type Length = Int where 0 <= it <= 70
+data Word { code: Code, length: Length }
+
+test "so is any title of up to 200 characters, whatever its words' lengths" (words: List<Word>) {
+  text = words.map(word => letter(word.code).repeat(word.length)).join(" ")
+  expect_shown_whole(unicode.first_graphemes(text, 200))
 }

@@ -1,8 +1,15 @@
 // Reads a picture back for the tests, and refuses one that isn't well-formed XML. It also refuses
 // comments, CDATA and the like, which the chart never writes.
 
-// `group` is the nearest id around the element, and `text` includes its children's.
-pub data Element { name: Text, attributes: Map<Text, Text>, group: Text, text: Text = "" }
+// `group` is the nearest id around the element, and `text` includes its children's. `drop` is how
+// far down the page the groups around it move it.
+pub data Element {
+  name: Text,
+  attributes: Map<Text, Text>,
+  group: Text,
+  drop: F64 = 0.0,
+  text: Text = "",
+}
 
 pub fn Element.get(self, name: Str) -> Text {
   @attributes.get(name) else panic("no such attribute")
@@ -31,7 +38,8 @@ pub fn Svg.read(source: Str) -> Svg {
     } else {
       if open.is_empty() and not elements.is_empty() { fail Malformed.nesting }
       ids = open.filter_map(at => elements[at].attributes.get("id").map(id => Text(id)))
-      elements.push(read_tag(tag.trim_suffix("/"), ids.last() else ""))
+      drop = open.sum(at => drop_within(elements[at]))
+      elements.push(Element { ..read_tag(tag.trim_suffix("/"), ids.last() else ""), drop })
       if not tag.ends_with("/") { open.push(elements.size - 1) }
     }
 
@@ -41,6 +49,11 @@ pub fn Svg.read(source: Str) -> Svg {
 
   if not open.is_empty() { fail Malformed.nesting }
   Svg { elements }
+}
+
+fn drop_within(parent: Element) -> F64 {
+  rest = parent.attributes.get("transform")?.strip_prefix("translate(0 ") else return 0.0
+  rest.cut(')').0.to_float() else panic("not a number")
 }
 
 fn is_forbidden(c: Char) -> Bool {
