@@ -20,6 +20,7 @@ const other_widths: [(Char, Int)] = [
   ('é', 556),
   ('Ö', 778),
   ('œ', 944),
+  ('Ǆ', 1333),
   ('—', 1000),
   ('м', 740),
   ('ю', 854),
@@ -100,4 +101,24 @@ data Word { code: Code, length: Length }
 test "so is any title of up to 200 characters, whatever its words' lengths" (words: List<Word>) {
   text = words.map(word => letter(word.code).repeat(word.length)).join(" ")
   expect_shown_whole(unicode.first_graphemes(text, 200))
+}
+
+test "a title that fits stays on one line, and moves nothing" {
+  title = each(
+    "",
+    " Den,\n  north ",
+    "Living room and dining area, ground floor, north side, 14 Orchard Lane, January 2026",
+    "CELLAR AND WORKSHOP, WEST WALL, BEFORE THE NEW VENTILATION UNIT",
+    "Гостиная и столовая, первый этаж, северная сторона, январь",
+    "거실과 식당, 1층 북쪽, 2026년 1월부터 12월까지",
+  )
+  svg = chart_with(title)
+  [line] = title_lines(svg) else panic("not one line")
+  expect line.text == title and baseline(line) == 48.0 and line.number("font-size") == 24.0
+  expect svg.elements.all(element => element.drop == 0.0)
+}
+
+test "a line ends between words, and a word that's too long is split between whole letters" {
+  expect title_lines(chart_with("ventilation ".repeat(16))).all(line => line.text.ends_with("n "))
+  expect title_lines(chart_with("e\u{301}".repeat(200))).all(line => line.text.starts_with("e"))
 }

@@ -2,6 +2,7 @@
 import markup { Html }
 import ../survey { Survey }
 import ./frame { Frame, left }
+import ./heading
 import ./legend
 import ./marks
 import ./paper
@@ -17,19 +18,25 @@ pub fn draw(room: Survey, title: Str) -> Text {
 
   plot = Frame.around(points, room.saturation)
   (left_off, list_height) = legend.left_off(room, chart_height)
-  height = chart_height + list_height
+  (title_lines, drop) = heading.draw(title)
+  height = drop + chart_height + list_height
   mark_meaning = if room.is_averaged { "an hourly mean" } else { "an hour" }
 
-  svg: Html = """
-    <svg xmlns="http://www.w3.org/2000/svg" width="{width}" height="{height}" viewBox="0 0 {width} {height}"
-      font-family="Helvetica, Arial, sans-serif" font-size="13" fill="#1f2933">
-    <rect width="{width}" height="{height}" fill="#fff"/>
-    <text x="{left}" y="48" font-size="24" font-weight="bold">{title}</text>
+  var body: Html = """
     <text x="{left}" y="72" font-size="14" fill="#52606d">Each colored mark is {mark_meaning} indoors, sorted by the simplest way to make it comfortable.</text>
     {paper.draw(plot, room.saturation)}
     {marks.draw(plot, room)}
     {legend.draw(room)}
     {left_off}
+    """
+  if drop > 0 { body = "<g transform='translate(0 {drop})'>{body}</g>" }
+
+  svg: Html = """
+    <svg xmlns="http://www.w3.org/2000/svg" width="{width}" height="{height}" viewBox="0 0 {width} {height}"
+      font-family="Helvetica, Arial, sans-serif" font-size="13" fill="#1f2933">
+    <rect width="{width}" height="{height}" fill="#fff"/>
+    {title_lines}
+    {body}
     </svg>
 
     """
