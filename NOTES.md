@@ -80,4 +80,6 @@
 **Output**
 - Percentages are rounded so that they add up to 100.
 - The picture lists the first ten rows left off from each file, and the printed report lists all.
+- A title's characters are counted as a reader sees them, so a letter with its accents is one. Its
+  lines break at spaces, and a word that's wider than the page is split.
 - With no valid hour, the empty chart is still saved.

@@ -13,7 +13,8 @@ hour. The example's log is made up: five days of each season, with four bad rows
 
 With `-o /dev/stdout`, the chart is printed and the report goes to standard error.
 
-A `--title` that's too long for one line is wrapped at the same size, and the page grows to fit it.
+`--title` may have up to 200 characters, and a longer one is refused. One that's too long for a line
+is wrapped at the same size, and the page grows to fit it.
 
 An option that's given twice is refused by name, even if it's a flag or has the same value. To use
 two weather files, join them into one.
@@ -162,8 +163,9 @@ the files in between.
 - That an option given twice is refused, so that no file you named goes unchecked before the save.
 - That a bad `--damper-step` is refused, that the list and the marks show each hour's setting, and
   that the chart names the damper, clear of its other text.
-- That a title is shown whole, inside the page and clear of other text. Its lines are measured for
-  Helvetica or Arial, so a much wider font, or a run of outsize symbols such as `⸻`, could still be cut.
+- That a title is refused if it's too long, and is otherwise shown whole, inside the page and clear
+  of other text. Its lines are measured for Helvetica or Arial, so a much wider font, or a run of
+  outsize symbols such as `⸻`, could still be cut.
 - The percentages, and that the report shows what was counted and stays out of a printed chart.
 - The picture. Tests read it back by its own axes and legend, with hours of all ten classes. The
   colors differ, each swatch matches its marks, and the marks, rings, curves and zone are where they

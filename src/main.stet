@@ -2,6 +2,7 @@
 import cli
 import io
 import system
+import unicode
 import ./chart/page
 import ./damper { Damper }
 import ./offsets { MixedOffsets, Place }
@@ -20,13 +21,15 @@ data Options {
   saturation: cli.File,  // CSV of how much water air can hold, with temp_c and g_per_kg
   comfort: cli.File,  // CSV of the comfort zone's corners, with temp_c and either rh or g_per_kg
   out: cli.File,  // where to save the chart, as SVG
-  title: Text = "Room air comfort",  // the chart's heading
+  title: Title = "Room air comfort",  // the chart's heading, of up to 200 characters
   wall_factor: wall.Factor = 0.7,  // how warm the coldest wall is, from outdoors to indoors
   damper_step: damper.Step?,  // give airing in a damper's steps of N% outdoor air
   outdoor: cli.File?,  // CSV with time, outdoor_c and outdoor_rh, in place of those in READINGS
   average: Bool,  // use the mean of all the rows in each hour, and not just the first
   list: Bool,  // also print every hour, sorted by remedy
 }
+
+type Title = Text where unicode.grapheme_count(it) <= 200, "can't be over 200 characters"
 
 Options is cli.Cli { readings as "READINGS", out as "-o --out" }
 

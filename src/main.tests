@@ -86,6 +86,16 @@ test "the chart is saved, with its title" with scenarios {
   })
 }
 
+test "a title may have 200 characters, however many bytes they take, and no more" with scenarios {
+  letter = each("W", "é", "e\u{301}", "😀")
+  with_tool(() => {
+    expect run_command("{command} --title {letter.repeat(201)}")
+      == refusal("--title: can't be over 200 characters (see --help)")
+    expect read_file("chart.svg") is none
+    expect run_command("{command} --title {letter.repeat(200)}").exit_code == 0
+  })
+}
+
 test "a chart that's printed has standard output to itself" with scenarios {
   with_tool(() => {
     report_text = run_command("{command} --list").stdout
