@@ -1,11 +1,7 @@
 # Notes
 
 ## Open questions
-- What should an hour be told if the damper's next setting takes its air right through the comfort
-  zone? A room at 27 °C needs 3.8% of air at 0 °C to reach 26 °C, but 50% leaves it at 13.5 °C. The
-  ticket for `--damper-step` says to round up, which would break rule 3, and "almost 50%" would
-  break rule 8. So for now it gets a higher setting if one works, and otherwise a remedy without
-  airing. This means that the option can change the legend's counts.
+None.
 
 ## Rules that must always hold
 1. Every valid hour is counted once, under comfort or one remedy, so the legend adds up.

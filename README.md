@@ -87,6 +87,12 @@ The exit code is 0 even if some rows were left off, 1 if no hour was valid, 2 fo
 input that can't be used, and 3 if the output couldn't be written. With 2, only the message is
 printed, and nothing is saved.
 
+## Limits
+- Condensation is judged on the air as it was logged. Humidifying, or airing a cool cellar in summer,
+  can wet a wall with no warning.
+- A coarse table overstates what air can hold, and can miss a warning. Give it a row for each degree.
+- A log that's cut off inside its last number can't be told from a whole one.
+
 ## What's proved
 The proofs start from the readings, the table and the zone as the program has read them, and end at
 each hour's verdict and the counts. Reading the files' values, and writing the report and the chart,
