@@ -55,6 +55,6 @@ fn em_width(c: Char) -> F64 {
 
     // Accents, and the later parts of a Korean syllable.
     '\u{300}'..='\u{11ff}' if unicode.char_width(c) == 0 => 0.0
-    else => 1.35  // enough for an emoji, or for Ǆ
+    else => 1.43  // enough for an emoji, or for Ǆ
   }
 }

@@ -20,7 +20,7 @@ const other_widths: [(Char, Int)] = [
   ('é', 556),
   ('Ö', 778),
   ('œ', 944),
-  ('Ǆ', 1333),
+  ('Ǆ', 1421),
   ('—', 1000),
   ('м', 740),
   ('ю', 854),
