@@ -275,6 +275,9 @@ fn add_weather(own: Indoors, log: Sheet, row: Row, saturation: Table, method: Me
 // Each hour's rows. Hours come in the order of their first rows.
 pub fn Readings.by_hour(self) -> List<List<Reading>> {
   claim @is_split_into(result)
+  claim every rows in result {
+    every row in rows { @valid.has(row) }
+  }
 
   if not @is_averaged { return @valid.map(reading => [reading]) }
   @valid.group_by(reading => reading.hour).values()
@@ -301,6 +304,7 @@ pub spec fn Readings.is_split_into(self, hours: [List<Reading>]) -> Bool {
 pub fn Reading.mean(rows: [Reading], saturation: Table) -> Reading {
   require rows.size > 0
   claim result.is_mean_of(rows) and result.is_possible(saturation)
+  claim if rows is [only] and only.is_possible(saturation) { result == only }
 
   Reading {
     ..rows[0],

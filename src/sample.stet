@@ -36,6 +36,7 @@ pub fn read_sample(log: Sheet, row: Row, place: Str, saturation: Table) -> Sampl
 pub fn Sample.mean(samples: [Sample], saturation: Table) -> Sample {
   require samples.size > 0
   claim result.is_mean_of(samples) and result.is_possible(saturation)
+  claim if samples is [only] and only.is_possible(saturation) { result == only }
 
   temperature = samples.sum(sample => sample.air.temperature).div(samples.size, :half_up)
   humidity = samples.sum(sample => sample.humidity).div(samples.size, :half_up)

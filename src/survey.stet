@@ -78,11 +78,12 @@ pub fn Survey.new(
     }
   }
 
-  hours = log.by_hour().map(rows => Hour(rows, saturation, zone, wall_factor, damper))
-  prove every hour in hours {
-    every row in hour.rows { row.is_possible(saturation) }
+  groups = log.by_hour()
+  prove every rows in groups {
+    every row in rows { row.is_possible(saturation) }
   }
 
+  hours = groups.map(rows => Hour(rows, saturation, zone, wall_factor, damper))
   Survey {
     saturation,
     zone,
@@ -110,7 +111,8 @@ fn Hour.new(
   factor: Factor,
   damper: Damper?,
 ) -> Hour {
-  claim result.has_its_rows_walls(factor, saturation)
+  claim result.rows == rows and result.has_its_rows_walls(factor, saturation)
+  claim if rows is [only] and only.is_possible(saturation) { result.reading == only }
   claim every row in result.rows {
     if row.is_possible(saturation) and row.indoor.humidity == 100 { result.is_at_risk() }
   }
