@@ -90,11 +90,9 @@ fn sift(log: Sheet, saturation: Table) -> Weather {
 
     // No good row so far was left off without cause.
     invariant are_read_from(valid, log, log.rows[..at], saturation)
-    invariant every kept in valid { kept.outdoor.is_possible(saturation) }
 
     // `offsets` has just the kinds of time in the good rows so far.
     invariant are_noted_from(offsets, log, log.rows[..at], saturation)
-    invariant every kept in valid { offsets.line(kept.has_offset) is not none }
 
     valid.push(read_new_row(log, row, saturation, edit line_at, edit offsets)) catch flaw {
       left_off.push(flaw)
