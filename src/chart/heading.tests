@@ -90,7 +90,7 @@ fn letter(code: Int) -> Text {
   }
 }
 
-test "so is any character, 200 times over" {
+test "any character is shown whole, 200 times over" {
   expect_shown_whole(letter(each(0..ascii_widths.size + other_widths.size)).repeat(200))
 }
 
@@ -98,7 +98,7 @@ type Code = Int where 0 <= it < ascii_widths.size + other_widths.size
 type Length = Int where 0 <= it <= 70
 data Word { code: Code, length: Length }
 
-test "so is any title of up to 200 characters, whatever its words' lengths" (words: List<Word>) {
+test "any title of up to 200 characters is shown whole" (words: List<Word>) {
   text = words.map(word => letter(word.code).repeat(word.length)).join(" ")
   expect_shown_whole(unicode.first_graphemes(text, 200))
 }
