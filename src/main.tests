@@ -1,21 +1,96 @@
 // These tests run the real main on a simulated machine.
-import server/scenarios { CommandResult, check_all_or_nothing, read_file, run_command, write_file }
+import server/scenarios {
+  CommandResult, check_all_or_nothing, main_host, read_file, run_command, write_file,
+}
 import ./fixtures { log_of, mixed_day, sea_level }
 
-const command = "log.csv --saturation table.csv --comfort zone.csv -o chart.svg"
+// What the input files hold. Unless a test says otherwise, the table is coarse and the zone is a
+// rectangle.
+data Inputs {
+  room: Text,
+  outdoor: Text? = none,
+  saturation: Text = "temp_c,g_per_kg\n-10,1.6\n0,3.8\n10,7.7\n20,14.8\n30,27.3\n40,49.1\n",
+  zone: Text = "temp_c,g_per_kg\n20,5\n26,5\n26,11\n20,11\n",
+}
 
-fn with_tool(scene: fn()) {
+// For a test that isn't about what the log holds.
+fn usual_inputs() -> Inputs {
   table_rows = sea_level().rows.map(row => "{row.temperature},{row.water}\n").join("")
+  Inputs {
+    room: log_of(mixed_day),
+    saturation: "temp_c,g_per_kg\n{table_rows}",
+    zone: "temp_c,rh\n20,30\n26,30\n26,60\n20,60\n",
+  }
+}
+
+fn command(out: Str = "chart.svg") -> Text {
+  "log.csv --saturation table.csv --comfort zone.csv -o {out}"
+}
+
+// For a test that needs other files too, or another command line.
+fn with_inputs(inputs: Inputs, scene: fn()) {
   scenarios.run(main, autostart: false, () => {
-    write_file("log.csv", log_of(mixed_day))
-    write_file("table.csv", "temp_c,g_per_kg\n{table_rows}")
-    write_file("zone.csv", "temp_c,rh\n20,30\n26,30\n26,60\n20,60\n")
+    write_file("log.csv", inputs.room)
+    if inputs.outdoor is some(outdoor) { write_file("weather.csv", outdoor) }
+    write_file("table.csv", inputs.saturation)
+    write_file("zone.csv", inputs.zone)
     scene()
   })
 }
 
-fn refusal(message: Str) -> CommandResult {
-  CommandResult { exit_code: 2, stderr: "airchart: {message}\n" }
+// `saved` has each file that the run made or changed.
+data Outcome { printed: CommandResult, saved: Map<Text, Text> = Map() }
+
+fn run_on(inputs: Inputs, flags: Str = "", out: Str = "chart.svg") -> Outcome {
+  var outcome: Outcome? = none
+  with_inputs(inputs, () => { outcome = outcome_of("{command(out)} {flags}") })
+  outcome else panic("the scene ran")
+}
+
+// Runs a whole command line, inside `with_inputs`.
+fn outcome_of(arguments: Str) -> Outcome {
+  before = files()
+  printed = run_command(arguments)
+  var saved = files()
+  expect before.all((name, _) => saved.has(name))
+  saved.retain((name, contents) => before.get(name) != contents)
+  Outcome { printed, saved }
+}
+
+fn files() -> Map<Text, Text> {
+  main_host().edit_disk(
+    disk => Map.of_pairs(disk.files.map((name, contents) => (name, contents.utf8_lossy())))
+  )
+}
+
+// The run succeeds, prints this report and nothing else, and saves just the chart.
+fn expect_report(inputs: Inputs, flags: Str, report: Str) {
+  outcome = run_on(inputs, flags)
+  expect outcome.printed == CommandResult { stdout: report }
+  expect outcome.saved.keys() == ["chart.svg"]
+}
+
+// The chart that a successful run saves.
+fn chart_of(inputs: Inputs, flags: Str = "") -> Text {
+  outcome = run_on(inputs, flags)
+  expect outcome.printed.exit_code == 0
+  outcome.saved.get("chart.svg") else panic("no chart was saved")
+}
+
+// Only the message is printed, and nothing is saved.
+fn refusal(message: Str) -> Outcome {
+  Outcome { printed: CommandResult { exit_code: 2, stderr: "airchart: {message}\n" } }
+}
+
+fn offset_refusal(has_one: Str, has_none: Str) -> Outcome {
+  refusal(
+    "{has_one} has a time with an offset, but {has_none} has one without. "
+      + "With --outdoor, give every time an offset, or none"
+  )
+}
+
+fn rows_at(times: Str) -> Text {
+  times.words().map(time => "2026-01-12 {time},21,58\n").join("")
 }
 
 test "the report has the counts, and the rows that were left off" with scenarios {
@@ -37,109 +112,78 @@ test "the report has the counts, and the rows that were left off" with scenarios
       line 4: indoor_rh "104" isn't between 0 and 100%
 
     """
-  with_tool(() => { expect run_command(command) == CommandResult { stdout } })
+  expect_report(usual_inputs(), "", stdout)
 }
 
 test "--list sorts the hours by remedy" with scenarios {
-  with_tool(() => {
-    printed = run_command("{command} --list").stdout
-    hours = printed.lines().filter_map(line => line.cut(':').0.strip_prefix("2026-01-05 "))
-    expect hours == ["03", "01", "00", "04"]
-  })
+  stdout = run_on(usual_inputs(), "--list").printed.stdout
+  hours = stdout.lines().filter_map(line => line.cut(':').0.strip_prefix("2026-01-05 "))
+  expect hours == ["03", "01", "00", "04"]
 }
 
 test "a log with no valid hour is reported, and is a failure" with scenarios {
-  with_tool(() => {
-    write_file("log.csv", log_of(["soon,20,50,5,80"]))
-    outcome = run_command(command)
-    expect outcome.exit_code == 1 and outcome.stderr == "airchart: there are no valid readings\n"
-    expect outcome.stdout.contains(`line 2: time "soon"`)
-  })
+  printed = run_on(Inputs { ..usual_inputs(), room: log_of(["soon,20,50,5,80"]) }).printed
+  expect printed.exit_code == 1 and printed.stderr == "airchart: there are no valid readings\n"
+  expect printed.stdout.contains(`line 2: time "soon"`)
 }
 
 test "an input that can't be used is named" with scenarios {
-  with_tool(() => {
-    expect run_command(command.replace("log", "gone"))
+  var inputs = usual_inputs()
+  with_inputs(inputs, () => {
+    expect outcome_of(command().replace("log", "gone"))
       == refusal("gone.csv: no such file or folder")
-    write_file("log.csv", "time\n")
-    expect run_command(command)
-      == refusal("log.csv: line 1: the header needs exactly one column named indoor_c")
-    write_file("zone.csv", "temp_c,rh\n20,30\n")
-    expect run_command(command)
-      == refusal("zone.csv: the comfort zone needs at least three different corners")
-    write_file("table.csv", "temp_c,g_per_kg\n")
-    expect run_command(command) == refusal("table.csv: the table needs at least two rows")
   })
+
+  inputs.room = "time\n"
+  expect run_on(inputs)
+    == refusal("log.csv: line 1: the header needs exactly one column named indoor_c")
+  inputs.zone = "temp_c,rh\n20,30\n"
+  expect run_on(inputs)
+    == refusal("zone.csv: the comfort zone needs at least three different corners")
+  inputs.saturation = "temp_c,g_per_kg\n"
+  expect run_on(inputs) == refusal("table.csv: the table needs at least two rows")
 }
 
 test "--wall-factor changes the risk, and has to be from 0 to 1" with scenarios {
-  with_tool(() => {
-    expect run_command("{command} --wall-factor 0.9").stdout.contains("Condensation risk        0")
-    expect run_command("{command} --wall-factor 1.1").exit_code == 2
-  })
+  stdout = run_on(usual_inputs(), "--wall-factor 0.9").printed.stdout
+  expect stdout.contains("Condensation risk        0")
+  expect run_on(usual_inputs(), "--wall-factor 1.1").printed.exit_code == 2
 }
 
 test "the chart is saved, with its title" with scenarios {
-  with_tool(() => {
-    expect run_command("{command} --title Den").exit_code == 0
-    expect read_file("chart.svg") is some(svg) and svg.starts_with("<svg") and svg.contains(">Den<")
-  })
+  svg = chart_of(usual_inputs(), "--title Den")
+  expect svg.starts_with("<svg") and svg.contains(">Den<")
 }
 
 test "a title may have 200 characters, however many bytes they take, and no more" with scenarios {
   letter = each("W", "é", "e\u{301}", "😀")
-  with_tool(() => {
-    expect run_command("{command} --title {letter.repeat(201)}")
-      == refusal("--title: can't be over 200 characters (see --help)")
-    expect read_file("chart.svg") is none
-    expect run_command("{command} --title {letter.repeat(200)}").exit_code == 0
-  })
+  expect run_on(usual_inputs(), "--title {letter.repeat(201)}")
+    == refusal("--title: can't be over 200 characters (see --help)")
+  expect run_on(usual_inputs(), "--title {letter.repeat(200)}").printed.exit_code == 0
 }
 
 test "a chart that's printed has standard output to itself" with scenarios {
-  with_tool(() => {
-    report_text = run_command("{command} --list").stdout
-    svg = read_file("chart.svg") else panic("it was saved")
-    expect run_command("{command.replace("chart.svg", "/dev/stdout")} --list")
-      == CommandResult { stdout: svg, stderr: report_text }
-  })
+  to_file = run_on(usual_inputs(), "--list")
+  svg = to_file.saved.get("chart.svg") else panic("no chart was saved")
+  expect run_on(usual_inputs(), "--list", out: "/dev/stdout")
+    == Outcome { printed: CommandResult { stdout: svg, stderr: to_file.printed.stdout } }
 }
 
 test "the chart never overwrites an input" with scenarios {
   input = each("log.csv", "table.csv", "zone.csv")
-  with_tool(() => {
-    before = read_file(input)
-    expect run_command(command.replace("chart.svg", "./{input}"))
-      == refusal("{input}: the chart would overwrite this input")
-    expect read_file(input) == before
-  })
+  expect run_on(usual_inputs(), out: "./{input}")
+    == refusal("{input}: the chart would overwrite this input")
 }
 
 test "a chart that can't be saved is a failure" with scenarios {
-  with_tool(() => {
-    expect run_command(command.replace("chart", "gone/chart")).exit_code == 3
-  })
+  expect run_on(usual_inputs(), out: "gone/chart.svg").printed.exit_code == 3
 }
 
 test "whatever fails, the chart is the old one or the new one" with scenarios {
-  with_tool(() => {
+  with_inputs(usual_inputs(), () => {
     write_file("chart.svg", "old")
-    check_all_or_nothing(command)
+    check_all_or_nothing(command())
   })
-}
-
-// Runs the tool on these logs, with a coarse table and a zone that's a rectangle.
-fn run_on(flags: Str, room: Str, outdoor: Str = "") -> CommandResult {
-  var outcome = CommandResult {}
-  with_tool(() => {
-    write_file("log.csv", room)
-    write_file("weather.csv", outdoor)
-    write_file("table.csv", "temp_c,g_per_kg\n-10,1.6\n0,3.8\n10,7.7\n20,14.8\n30,27.3\n40,49.1\n")
-    write_file("zone.csv", "temp_c,g_per_kg\n20,5\n26,5\n26,11\n20,11\n")
-    outcome = run_command("{command} {flags}")
-  })
-
-  outcome
 }
 
 test "--average shows an hour's means, and the condensation that they would hide" with scenarios {
@@ -172,7 +216,7 @@ test "--average shows an hour's means, and the condensation that they would hide
     2026-01-10 08:00: 18 °C and 80% indoors, 0 °C and 80% outdoors. Heat: +2.00 °C. Condensation risk on a wall at 12.60 °C.
 
     """
-  expect run_on("--average --list", room) == CommandResult { stdout }
+  expect_report(Inputs { room }, "--average --list", stdout)
 }
 
 test "--average gathers an hour from anywhere in the file, and lists repeats" with scenarios {
@@ -210,7 +254,7 @@ test "--average gathers an hour from anywhere in the file, and lists repeats" wi
     2026-01-10 09:30 (2 rows): 19.01 °C and 50.01% indoors, -1.01 °C and 80% outdoors. Heat: +0.99 °C.
 
     """
-  expect run_on("--average --list", room) == CommandResult { stdout }
+  expect_report(Inputs { room }, "--average --list", stdout)
 }
 
 test "--average doesn't warn when only the means are at risk" with scenarios {
@@ -242,7 +286,7 @@ test "--average doesn't warn when only the means are at risk" with scenarios {
     2026-01-10 12:00 (2 rows): 30 °C and 74% indoors, 10 °C and 50% outdoors. Cool and dry: -4.00 °C and -8.974 g/kg.
 
     """
-  expect run_on("--average --list", room) == CommandResult { stdout }
+  expect_report(Inputs { room }, "--average --list", stdout)
 }
 
 test "--outdoor gives each row the nearest weather, and a row with none doesn't use up its hour"
@@ -287,7 +331,7 @@ test "--outdoor gives each row the nearest weather, and a row with none doesn't 
     2026-07-10 14:50: 28 °C and 35% indoors, 32 °C and 30% outdoors. Cool: -2.00 °C.
 
     """
-  expect run_on("--outdoor weather.csv --list", room, outdoor) == CommandResult { stdout }
+  expect_report(Inputs { room, outdoor }, "--outdoor weather.csv --list", stdout)
 }
 
 test "with both options, each row has its own weather, and the log's outdoor cells are ignored"
@@ -334,7 +378,7 @@ test "with both options, each row has its own weather, and the log's outdoor cel
     2026-01-10 07:00+01:00 (3 rows): 21 °C and 60% indoors, 0 °C and 80% outdoors. Comfortable. Condensation risk on a wall at 14.10 °C in 1 of 3 rows.
 
     """
-  expect run_on("--average --outdoor weather.csv --list", room, outdoor) == CommandResult { stdout }
+  expect_report(Inputs { room, outdoor }, "--average --outdoor weather.csv --list", stdout)
 }
 
 test "an outdoor file with no rows leaves every row off, though a bad cell is named first"
@@ -367,46 +411,34 @@ test "an outdoor file with no rows leaves every row off, though a bad cell is na
     Outdoor left off         0
 
     """
-  expect run_on("--outdoor weather.csv", room, outdoor)
+  expect run_on(Inputs { room, outdoor }, "--outdoor weather.csv").printed
     == CommandResult { exit_code: 1, stdout, stderr: "airchart: there are no valid readings\n" }
 }
 
 test "an outdoor file that's missing or has a bad header is refused" with scenarios {
-  with_tool(() => {
-    write_file("log.csv", "time,indoor_c,indoor_rh\n2026-01-10 07:00,21,50\n")
-    expect run_command("{command} --outdoor weather.csv")
-      == refusal("weather.csv: no such file or folder")
-    write_file("weather.csv", "time,outdoor_c\n2026-01-10 07:00,0\n")
-    expect run_command("{command} --outdoor weather.csv")
-      == refusal("weather.csv: line 1: the header needs exactly one column named outdoor_rh")
-    expect read_file("chart.svg") is none
-  })
+  room = "time,indoor_c,indoor_rh\n2026-01-10 07:00,21,50\n"
+  expect run_on(Inputs { room }, "--outdoor weather.csv")
+    == refusal("weather.csv: no such file or folder")
+
+  outdoor = "time,outdoor_c\n2026-01-10 07:00,0\n"
+  expect run_on(Inputs { room, outdoor }, "--outdoor weather.csv")
+    == refusal("weather.csv: line 1: the header needs exactly one column named outdoor_rh")
 }
 
 test "the chart never overwrites the outdoor file" with scenarios {
+  room = "time,indoor_c,indoor_rh\n2026-01-10 07:00,21,50\n"
   outdoor = "time,outdoor_c,outdoor_rh\n2026-01-10 07:00,0,80\n"
-  with_tool(() => {
-    write_file("log.csv", "time,indoor_c,indoor_rh\n2026-01-10 07:00,21,50\n")
-    write_file("weather.csv", outdoor)
-    expect run_command("{command.replace("chart.svg", "./weather.csv")} --outdoor weather.csv")
-      == refusal("weather.csv: the chart would overwrite this input")
-    expect read_file("weather.csv") == outdoor
-  })
+  expect run_on(Inputs { room, outdoor }, "--outdoor weather.csv", out: "./weather.csv")
+    == refusal("weather.csv: the chart would overwrite this input")
 }
 
 test "a second outdoor file is refused, so the chart can't overwrite the first" with scenarios {
-  january = "time,outdoor_c,outdoor_rh\n2026-01-31 12:00,0,80\n"
-  with_tool(() => {
-    write_file(
-      "log.csv",
-      "time,indoor_c,indoor_rh\n2026-01-31 12:00,21,45\n2026-02-01 12:00,21,45\n",
-    )
-    write_file("jan.csv", january)
+  room = "time,indoor_c,indoor_rh\n2026-01-31 12:00,21,45\n2026-02-01 12:00,21,45\n"
+  with_inputs(Inputs { room }, () => {
+    write_file("jan.csv", "time,outdoor_c,outdoor_rh\n2026-01-31 12:00,0,80\n")
     write_file("feb.csv", "time,outdoor_c,outdoor_rh\n2026-02-01 12:00,2,80\n")
-    outcome =
-      run_command("{command.replace("chart.svg", "jan.csv")} --outdoor jan.csv --outdoor feb.csv")
-    expect read_file("jan.csv") == january
-    expect outcome == refusal("--outdoor was given twice (see --help)")
+    expect outcome_of("{command(out: "jan.csv")} --outdoor jan.csv --outdoor feb.csv")
+      == refusal("--outdoor was given twice (see --help)")
   })
 }
 
@@ -423,19 +455,16 @@ test "any option that's given twice is refused by name, however it's spelled" wi
     ("--average", "--average --average"),
     ("--list", "--list --list"),
   )
-  with_tool(() => {
-    expect run_command("{command} {flags}") == refusal("{name} was given twice (see --help)")
-    expect read_file("chart.svg") is none and read_file("other.svg") is none
-  })
+  expect run_on(usual_inputs(), flags) == refusal("{name} was given twice (see --help)")
 }
 
 test "a value or a file that's spelled like another argument isn't a repeat" with scenarios {
-  with_tool(() => {
+  with_inputs(usual_inputs(), () => {
     write_file("--list", log_of(mixed_day))
     for line in [
-      "{command} --title log.csv --outdoor log.csv",
-      "{command} --list --title=--list",
-      "{command.trim_prefix("log.csv ")} --list -- --list",
+      "{command()} --title log.csv --outdoor log.csv",
+      "{command()} --list --title=--list",
+      "{command().trim_prefix("log.csv ")} --list -- --list",
     ] {
       expect run_command(line).exit_code == 0
     }
@@ -479,7 +508,7 @@ test "--damper-step rounds each share up to a setting, and leaves the rest of th
     2026-06-10 15:00: 28 °C and 35% indoors, 32 °C and 30% outdoors. Cool: -2.00 °C.
 
     """
-  expect run_on("--list --damper-step 25", room) == CommandResult { stdout }
+  expect_report(Inputs { room }, "--list --damper-step 25", stdout)
 
   exact = stdout
     .replace(
@@ -488,7 +517,7 @@ test "--damper-step rounds each share up to a setting, and leaves the rest of th
     )
     .replace("air: 25%", "air: 25.0%")
     .replace("air: 50%", "air: 25.1%")
-  expect run_on("--list", room) == CommandResult { stdout: exact }
+  expect_report(Inputs { room }, "--list", exact)
 }
 
 test "a step that doesn't divide 100 ends with fully open" with scenarios {
@@ -523,7 +552,7 @@ test "a step that doesn't divide 100 ends with fully open" with scenarios {
     2026-06-10 14:00: 28 °C and 35% indoors, 26 °C and 40% outdoors. Let in outdoor air: 100% outdoor air.
 
     """
-  expect run_on("--list --damper-step 30", room) == CommandResult { stdout }
+  expect_report(Inputs { room }, "--list --damper-step 30", stdout)
 }
 
 test "a step of 100 has just one setting" with scenarios {
@@ -554,7 +583,7 @@ test "a step of 100 has just one setting" with scenarios {
     2026-06-10 12:00: 23 °C and 20% indoors, 22 °C and 45% outdoors. Let in outdoor air: 100% outdoor air.
 
     """
-  expect run_on("--list --damper-step 100", room) == CommandResult { stdout }
+  expect_report(Inputs { room }, "--list --damper-step 100", stdout)
 }
 
 test "a step of 1 rounds the exact share up to a whole percent" with scenarios {
@@ -585,7 +614,7 @@ test "a step of 1 rounds the exact share up to a whole percent" with scenarios {
     2026-06-10 12:00: 27 °C and 35% indoors, 19.5 °C and 50% outdoors. Let in outdoor air: 14% outdoor air.
 
     """
-  expect run_on("--list --damper-step 1", room) == CommandResult { stdout }
+  expect_report(Inputs { room }, "--list --damper-step 1", stdout)
 }
 
 test "--damper-step goes by an hour's means and the outdoor file" with scenarios {
@@ -622,43 +651,40 @@ test "--damper-step goes by an hour's means and the outdoor file" with scenarios
     2026-06-10 20:00 (2 rows): 27.5 °C and 35% indoors, 19 °C and 53% outdoors. Let in outdoor air: 20% outdoor air.
 
     """
-  expect run_on("--list --average --outdoor weather.csv --damper-step 10", room, outdoor)
-    == CommandResult { stdout }
+  expect_report(
+    Inputs { room, outdoor },
+    "--list --average --outdoor weather.csv --damper-step 10",
+    stdout,
+  )
 }
 
 test "an hour that no setting would fix is counted and listed under another remedy" with scenarios {
-  room = log_of(["2026-01-10 10:00,27,35,0,80"])
-  expect run_on("--list --damper-step 25", room).stdout.ends_with("air: 25% outdoor air.\n")
+  inputs = Inputs { room: log_of(["2026-01-10 10:00,27,35,0,80"]) }
+  in_quarters = run_on(inputs, "--list --damper-step 25").printed.stdout
+  expect in_quarters.ends_with("air: 25% outdoor air.\n")
 
   // Half of this outdoor air would leave the room at 13.5 °C.
-  printed = run_on("--list --damper-step 50", room).stdout
-  expect printed.lines().has("Let in outdoor air       0    0.0%")
-  expect printed.lines().has("Cool                     1  100.0%")
-  expect printed.ends_with("outdoors. Cool: -1.00 °C.\n")
+  in_halves = run_on(inputs, "--list --damper-step 50").printed.stdout
+  expect in_halves.lines().has("Let in outdoor air       0    0.0%")
+  expect in_halves.lines().has("Cool                     1  100.0%")
+  expect in_halves.ends_with("outdoors. Cool: -1.00 °C.\n")
 }
 
 test "a step that isn't a whole number from 1 to 100 is refused, and saves no chart"
     with scenarios {
   step = each("0", "101", "-25", "12.5", "25%", "1e1", "half", "99999999999999999999", "")
-  with_tool(() => {
-    outcome = run_command("{command} --damper-step {step}")
-    expect outcome.exit_code == 2 and outcome.stdout == ""
-    expect outcome.stderr.contains("--damper-step")
-    expect read_file("chart.svg") is none
-  })
+  Outcome { printed, saved } = run_on(usual_inputs(), "--damper-step {step}")
+  expect printed.exit_code == 2 and printed.stdout == ""
+  expect printed.stderr.contains("--damper-step")
+  expect saved.is_empty()
 }
 
 test "only with --damper-step does the chart name a damper, and give its setting at a mark"
     with scenarios {
-  with_tool(() => {
-    expect run_command("{command} --damper-step 25").exit_code == 0
-    svg = read_file("chart.svg") else panic("it was saved")
-    expect svg.contains(">Damper in steps of 25%</text>")
-    expect svg.contains("Let in outdoor air: 25% outdoor air.</title>")
-
-    expect run_command(command).exit_code == 0
-    expect read_file("chart.svg") is some(plain) and not plain.contains("Damper")
-  })
+  svg = chart_of(usual_inputs(), "--damper-step 25")
+  expect svg.contains(">Damper in steps of 25%</text>")
+  expect svg.contains("Let in outdoor air: 25% outdoor air.</title>")
+  expect not chart_of(usual_inputs()).contains("Damper")
 }
 
 test "a room's local time isn't given weather by a time that has an offset" with scenarios {
@@ -671,7 +697,7 @@ test "a room's local time isn't given weather by a time that has an offset" with
     2026-01-12 07:00+01:00,-9,80
     2026-01-12 08:00+01:00,-6,80
     """
-  expect run_on("--list --outdoor weather.csv", room, outdoor)
+  expect run_on(Inputs { room, outdoor }, "--list --outdoor weather.csv")
     == offset_refusal("weather.csv: line 2", "log.csv: line 2")
 }
 
@@ -683,18 +709,13 @@ test "a row counts toward mixed offsets though it's a repeat, or has no weather"
     ("07:00Z 12:00", "", "log.csv: line 2", "log.csv: line 3"),
     ("", "07:00 12:00Z", "weather.csv: line 3", "weather.csv: line 2"),
   )
-  flag = each("", "--average")
-  with_tool(() => {
-    write_file("log.csv", "time,indoor_c,indoor_rh\n{rows_at(room)}")
-    write_file("weather.csv", "time,outdoor_c,outdoor_rh\n{rows_at(outdoor)}")
-    expect run_command("{command} --outdoor weather.csv {flag}")
-      == offset_refusal(has_one, has_none)
-    expect read_file("chart.svg") is none
-  })
-}
+  inputs = Inputs {
+    room: "time,indoor_c,indoor_rh\n{rows_at(room)}",
+    outdoor: "time,outdoor_c,outdoor_rh\n{rows_at(outdoor)}",
+  }
 
-fn rows_at(times: Str) -> Text {
-  times.words().map(time => "2026-01-12 {time},21,58\n").join("")
+  expect run_on(inputs, "--outdoor weather.csv {each("", "--average")}")
+    == offset_refusal(has_one, has_none)
 }
 
 test "a row with a bad cell doesn't count toward mixed offsets" with scenarios {
@@ -730,14 +751,7 @@ test "a row with a bad cell doesn't count toward mixed offsets" with scenarios {
     2026-01-12 07:00+01:00: 21 °C and 60% indoors, -9 °C and 80% outdoors. Comfortable. Condensation risk on a wall at 12.00 °C.
 
     """
-  expect run_on("--list --outdoor weather.csv", room, outdoor) == CommandResult { stdout }
-}
-
-fn offset_refusal(has_one: Str, has_none: Str) -> CommandResult {
-  refusal(
-    "{has_one} has a time with an offset, but {has_none} has one without. "
-      + "With --outdoor, give every time an offset, or none"
-  )
+  expect_report(Inputs { room, outdoor }, "--list --outdoor weather.csv", stdout)
 }
 
 test "a sensor's dropout is listed, and stays out of its hour's means" with scenarios {
@@ -776,7 +790,7 @@ test "a sensor's dropout is listed, and stays out of its hour's means" with scen
     2026-01-12 09:00: 22 °C and 0.01% indoors, 0 °C and 80% outdoors. Humidify: +4.999 g/kg.
 
     """
-  expect run_on("--list --average", room) == CommandResult { stdout }
+  expect_report(Inputs { room }, "--list --average", stdout)
 }
 
 test "a dropout in the outdoor file is no row's weather" with scenarios {
@@ -814,7 +828,7 @@ test "a dropout in the outdoor file is no row's weather" with scenarios {
     2026-07-10 12:00: 28 °C and 35% indoors, 32 °C and 30% outdoors. Cool: -2.00 °C.
 
     """
-  expect run_on("--list --outdoor weather.csv", room, outdoor) == CommandResult { stdout }
+  expect_report(Inputs { room, outdoor }, "--list --outdoor weather.csv", stdout)
 }
 
 test "a saturated cellar is at risk, however warm it is outside" with scenarios {
@@ -849,5 +863,5 @@ test "a saturated cellar is at risk, however warm it is outside" with scenarios 
     2026-07-12 11:00: 17 °C and 100% indoors, 16 °C and 95% outdoors. Heat and dry: +3.00 °C and -1.670 g/kg. Condensation risk on a wall at 16.70 °C.
 
     """
-  expect run_on("--list --average", room) == CommandResult { stdout }
+  expect_report(Inputs { room }, "--list --average", stdout)
 }
