@@ -63,10 +63,32 @@ fn files() -> Map<Text, Text> {
   )
 }
 
+const count_labels: [Str] = [
+  "Comfortable", "Let in outdoor air", "Heat", "Cool", "Dry", "Humidify", "Heat and dry",
+  "Heat and humidify", "Cool and dry", "Cool and humidify",
+]
+
+// A report begins with ten lines of counts. A test may leave out those with no hours, and this puts
+// them back.
+fn with_zeros(report: Str) -> Text {
+  var counts = "", rest = report
+  for label in count_labels {
+    start = label.pad_end(19)
+    if rest.starts_with(start) and rest.cut('\n') is (line, some(after)) {
+      counts += "{line}\n"
+      rest = after
+    } else {
+      counts += "{start}      0    0.0%\n"
+    }
+  }
+
+  counts + rest
+}
+
 // The run succeeds, prints this report and nothing else, and saves just the chart.
 fn expect_report(inputs: Inputs, flags: Str, report: Str) {
   outcome = run_on(inputs, flags)
-  expect outcome.printed == CommandResult { stdout: report }
+  expect outcome.printed == CommandResult { stdout: with_zeros(report) }
   expect outcome.saved.keys() == ["chart.svg"]
 }
 
@@ -94,7 +116,7 @@ fn rows_at(times: Str) -> Text {
 }
 
 test "the report has the counts, and the rows that were left off" with scenarios {
-  stdout = """
+  report = """
     Comfortable              1   25.0%
     Let in outdoor air       1   25.0%
     Heat                     2   50.0%
@@ -112,7 +134,7 @@ test "the report has the counts, and the rows that were left off" with scenarios
       line 4: indoor_rh "104" isn't between 0 and 100%
 
     """
-  expect_report(usual_inputs(), "", stdout)
+  expect_report(usual_inputs(), "", report)
 }
 
 test "--list sorts the hours by remedy" with scenarios {
@@ -195,17 +217,9 @@ test "--average shows an hour's means, and the condensation that they would hide
     2026-01-10 07:45,21,50,1,78
     2026-01-10 08:00,18,80,0,80
     """
-  stdout = """
+  report = """
     Comfortable              1   50.0%
-    Let in outdoor air       0    0.0%
     Heat                     1   50.0%
-    Cool                     0    0.0%
-    Dry                      0    0.0%
-    Humidify                 0    0.0%
-    Heat and dry             0    0.0%
-    Heat and humidify        0    0.0%
-    Cool and dry             0    0.0%
-    Cool and humidify        0    0.0%
     Valid hours              2
 
     Condensation risk        2
@@ -216,7 +230,7 @@ test "--average shows an hour's means, and the condensation that they would hide
     2026-01-10 08:00: 18 °C and 80% indoors, 0 °C and 80% outdoors. Heat: +2.00 °C. Condensation risk on a wall at 12.60 °C.
 
     """
-  expect_report(Inputs { room }, "--average --list", stdout)
+  expect_report(Inputs { room }, "--average --list", report)
 }
 
 test "--average gathers an hour from anywhere in the file, and lists repeats" with scenarios {
@@ -230,17 +244,9 @@ test "--average gathers an hour from anywhere in the file, and lists repeats" wi
     2026-01-10 11:20+01:00,24,42,2,70
     2026-01-10 16:10+05:30,22,40,0,80
     """
-  stdout = """
+  report = """
     Comfortable              1   50.0%
-    Let in outdoor air       0    0.0%
     Heat                     1   50.0%
-    Cool                     0    0.0%
-    Dry                      0    0.0%
-    Humidify                 0    0.0%
-    Heat and dry             0    0.0%
-    Heat and humidify        0    0.0%
-    Cool and dry             0    0.0%
-    Cool and humidify        0    0.0%
     Valid hours              2
 
     Condensation risk        0
@@ -254,7 +260,7 @@ test "--average gathers an hour from anywhere in the file, and lists repeats" wi
     2026-01-10 09:30 (2 rows): 19.01 °C and 50.01% indoors, -1.01 °C and 80% outdoors. Heat: +0.99 °C.
 
     """
-  expect_report(Inputs { room }, "--average --list", stdout)
+  expect_report(Inputs { room }, "--average --list", report)
 }
 
 test "--average doesn't warn when only the means are at risk" with scenarios {
@@ -265,17 +271,9 @@ test "--average doesn't warn when only the means are at risk" with scenarios {
     2026-07-10 21:00,25,40,18,60
     2026-07-10 21:30,29,40,16,60
     """
-  stdout = """
-    Comfortable              0    0.0%
+  report = """
     Let in outdoor air       1   50.0%
-    Heat                     0    0.0%
-    Cool                     0    0.0%
-    Dry                      0    0.0%
-    Humidify                 0    0.0%
-    Heat and dry             0    0.0%
-    Heat and humidify        0    0.0%
     Cool and dry             1   50.0%
-    Cool and humidify        0    0.0%
     Valid hours              2
 
     Condensation risk        0
@@ -286,7 +284,7 @@ test "--average doesn't warn when only the means are at risk" with scenarios {
     2026-01-10 12:00 (2 rows): 30 °C and 74% indoors, 10 °C and 50% outdoors. Cool and dry: -4.00 °C and -8.974 g/kg.
 
     """
-  expect_report(Inputs { room }, "--average --list", stdout)
+  expect_report(Inputs { room }, "--average --list", report)
 }
 
 test "--outdoor gives each row the nearest weather, and a row with none doesn't use up its hour"
@@ -306,17 +304,9 @@ test "--outdoor gives each row the nearest weather, and a row with none doesn't 
     2026-07-10 13:00,30,35
     2026-07-10 15:45,32,30
     """
-  stdout = """
-    Comfortable              0    0.0%
+  report = """
     Let in outdoor air       2   66.7%
-    Heat                     0    0.0%
     Cool                     1   33.3%
-    Dry                      0    0.0%
-    Humidify                 0    0.0%
-    Heat and dry             0    0.0%
-    Heat and humidify        0    0.0%
-    Cool and dry             0    0.0%
-    Cool and humidify        0    0.0%
     Valid hours              3
 
     Condensation risk        0
@@ -331,7 +321,7 @@ test "--outdoor gives each row the nearest weather, and a row with none doesn't 
     2026-07-10 14:50: 28 °C and 35% indoors, 32 °C and 30% outdoors. Cool: -2.00 °C.
 
     """
-  expect_report(Inputs { room, outdoor }, "--outdoor weather.csv --list", stdout)
+  expect_report(Inputs { room, outdoor }, "--outdoor weather.csv --list", report)
 }
 
 test "with both options, each row has its own weather, and the log's outdoor cells are ignored"
@@ -352,17 +342,8 @@ test "with both options, each row has its own weather, and the log's outdoor cel
     80,2026-01-10T08:30:00Z,,4
     80,2026-02-01T00:00:00Z,-30,4
     """
-  stdout = """
+  report = """
     Comfortable              1  100.0%
-    Let in outdoor air       0    0.0%
-    Heat                     0    0.0%
-    Cool                     0    0.0%
-    Dry                      0    0.0%
-    Humidify                 0    0.0%
-    Heat and dry             0    0.0%
-    Heat and humidify        0    0.0%
-    Cool and dry             0    0.0%
-    Cool and humidify        0    0.0%
     Valid hours              1
 
     Condensation risk        1
@@ -378,7 +359,7 @@ test "with both options, each row has its own weather, and the log's outdoor cel
     2026-01-10 07:00+01:00 (3 rows): 21 °C and 60% indoors, 0 °C and 80% outdoors. Comfortable. Condensation risk on a wall at 14.10 °C in 1 of 3 rows.
 
     """
-  expect_report(Inputs { room, outdoor }, "--average --outdoor weather.csv --list", stdout)
+  expect_report(Inputs { room, outdoor }, "--average --outdoor weather.csv --list", report)
 }
 
 test "an outdoor file with no rows leaves every row off, though a bad cell is named first"
@@ -391,17 +372,7 @@ test "an outdoor file with no rows leaves every row off, though a bad cell is na
   outdoor = """
     time,outdoor_c,outdoor_rh
     """
-  stdout = """
-    Comfortable              0    0.0%
-    Let in outdoor air       0    0.0%
-    Heat                     0    0.0%
-    Cool                     0    0.0%
-    Dry                      0    0.0%
-    Humidify                 0    0.0%
-    Heat and dry             0    0.0%
-    Heat and humidify        0    0.0%
-    Cool and dry             0    0.0%
-    Cool and humidify        0    0.0%
+  report = """
     Valid hours              0
 
     Condensation risk        0
@@ -411,8 +382,11 @@ test "an outdoor file with no rows leaves every row off, though a bad cell is na
     Outdoor left off         0
 
     """
-  expect run_on(Inputs { room, outdoor }, "--outdoor weather.csv").printed
-    == CommandResult { exit_code: 1, stdout, stderr: "airchart: there are no valid readings\n" }
+  expect run_on(Inputs { room, outdoor }, "--outdoor weather.csv").printed == CommandResult {
+    exit_code: 1,
+    stdout: with_zeros(report),
+    stderr: "airchart: there are no valid readings\n",
+  }
 }
 
 test "an outdoor file that's missing or has a bad header is refused" with scenarios {
@@ -483,17 +457,11 @@ test "--damper-step rounds each share up to a setting, and leaves the rest of th
     2026-06-10 15:00,28,35,32,30
     2026-06-10 16:00,27,135,20,50
     """
-  stdout = """
+  report = """
     Comfortable              1   16.7%
     Let in outdoor air       3   50.0%
     Heat                     1   16.7%
     Cool                     1   16.6%
-    Dry                      0    0.0%
-    Humidify                 0    0.0%
-    Heat and dry             0    0.0%
-    Heat and humidify        0    0.0%
-    Cool and dry             0    0.0%
-    Cool and humidify        0    0.0%
     Valid hours              6
 
     Condensation risk        1
@@ -508,9 +476,9 @@ test "--damper-step rounds each share up to a setting, and leaves the rest of th
     2026-06-10 15:00: 28 °C and 35% indoors, 32 °C and 30% outdoors. Cool: -2.00 °C.
 
     """
-  expect_report(Inputs { room }, "--list --damper-step 25", stdout)
+  expect_report(Inputs { room }, "--list --damper-step 25", report)
 
-  exact = stdout
+  exact = report
     .replace(
       "19.5 °C and 50% outdoors. Let in outdoor air: 25%",
       "19.5 °C and 50% outdoors. Let in outdoor air: 13.4%",
@@ -529,17 +497,8 @@ test "a step that doesn't divide 100 ends with fully open" with scenarios {
     2026-06-10 13:00,28,35,25.9,40
     2026-06-10 14:00,28,35,26,40
     """
-  stdout = """
-    Comfortable              0    0.0%
+  report = """
     Let in outdoor air       5  100.0%
-    Heat                     0    0.0%
-    Cool                     0    0.0%
-    Dry                      0    0.0%
-    Humidify                 0    0.0%
-    Heat and dry             0    0.0%
-    Heat and humidify        0    0.0%
-    Cool and dry             0    0.0%
-    Cool and humidify        0    0.0%
     Valid hours              5
 
     Condensation risk        0
@@ -552,7 +511,7 @@ test "a step that doesn't divide 100 ends with fully open" with scenarios {
     2026-06-10 14:00: 28 °C and 35% indoors, 26 °C and 40% outdoors. Let in outdoor air: 100% outdoor air.
 
     """
-  expect_report(Inputs { room }, "--list --damper-step 30", stdout)
+  expect_report(Inputs { room }, "--list --damper-step 30", report)
 }
 
 test "a step of 100 has just one setting" with scenarios {
@@ -562,17 +521,8 @@ test "a step of 100 has just one setting" with scenarios {
     2026-06-10 11:00,23,75,21,50
     2026-06-10 12:00,23,20,22,45
     """
-  stdout = """
-    Comfortable              0    0.0%
+  report = """
     Let in outdoor air       3  100.0%
-    Heat                     0    0.0%
-    Cool                     0    0.0%
-    Dry                      0    0.0%
-    Humidify                 0    0.0%
-    Heat and dry             0    0.0%
-    Heat and humidify        0    0.0%
-    Cool and dry             0    0.0%
-    Cool and humidify        0    0.0%
     Valid hours              3
 
     Condensation risk        0
@@ -583,7 +533,7 @@ test "a step of 100 has just one setting" with scenarios {
     2026-06-10 12:00: 23 °C and 20% indoors, 22 °C and 45% outdoors. Let in outdoor air: 100% outdoor air.
 
     """
-  expect_report(Inputs { room }, "--list --damper-step 100", stdout)
+  expect_report(Inputs { room }, "--list --damper-step 100", report)
 }
 
 test "a step of 1 rounds the exact share up to a whole percent" with scenarios {
@@ -593,17 +543,8 @@ test "a step of 1 rounds the exact share up to a whole percent" with scenarios {
     2026-06-10 11:00,26.7,35,16.7,60
     2026-06-10 12:00,27,35,19.5,50
     """
-  stdout = """
-    Comfortable              0    0.0%
+  report = """
     Let in outdoor air       3  100.0%
-    Heat                     0    0.0%
-    Cool                     0    0.0%
-    Dry                      0    0.0%
-    Humidify                 0    0.0%
-    Heat and dry             0    0.0%
-    Heat and humidify        0    0.0%
-    Cool and dry             0    0.0%
-    Cool and humidify        0    0.0%
     Valid hours              3
 
     Condensation risk        0
@@ -614,7 +555,7 @@ test "a step of 1 rounds the exact share up to a whole percent" with scenarios {
     2026-06-10 12:00: 27 °C and 35% indoors, 19.5 °C and 50% outdoors. Let in outdoor air: 14% outdoor air.
 
     """
-  expect_report(Inputs { room }, "--list --damper-step 1", stdout)
+  expect_report(Inputs { room }, "--list --damper-step 1", report)
 }
 
 test "--damper-step goes by an hour's means and the outdoor file" with scenarios {
@@ -629,17 +570,9 @@ test "--damper-step goes by an hour's means and the outdoor file" with scenarios
     2026-06-10 20:05,20,50
     2026-06-10 20:35,18,56
     """
-  stdout = """
+  report = """
     Comfortable              1   50.0%
     Let in outdoor air       1   50.0%
-    Heat                     0    0.0%
-    Cool                     0    0.0%
-    Dry                      0    0.0%
-    Humidify                 0    0.0%
-    Heat and dry             0    0.0%
-    Heat and humidify        0    0.0%
-    Cool and dry             0    0.0%
-    Cool and humidify        0    0.0%
     Valid hours              2
 
     Condensation risk        0
@@ -654,7 +587,7 @@ test "--damper-step goes by an hour's means and the outdoor file" with scenarios
   expect_report(
     Inputs { room, outdoor },
     "--list --average --outdoor weather.csv --damper-step 10",
-    stdout,
+    report,
   )
 }
 
@@ -729,17 +662,8 @@ test "a row with a bad cell doesn't count toward mixed offsets" with scenarios {
     2026-01-12T06:00Z,-9,80
     2026-01-12 07:00,-6,120
     """
-  stdout = """
+  report = """
     Comfortable              1  100.0%
-    Let in outdoor air       0    0.0%
-    Heat                     0    0.0%
-    Cool                     0    0.0%
-    Dry                      0    0.0%
-    Humidify                 0    0.0%
-    Heat and dry             0    0.0%
-    Heat and humidify        0    0.0%
-    Cool and dry             0    0.0%
-    Cool and humidify        0    0.0%
     Valid hours              1
 
     Condensation risk        1
@@ -751,7 +675,7 @@ test "a row with a bad cell doesn't count toward mixed offsets" with scenarios {
     2026-01-12 07:00+01:00: 21 °C and 60% indoors, -9 °C and 80% outdoors. Comfortable. Condensation risk on a wall at 12.00 °C.
 
     """
-  expect_report(Inputs { room, outdoor }, "--list --outdoor weather.csv", stdout)
+  expect_report(Inputs { room, outdoor }, "--list --outdoor weather.csv", report)
 }
 
 test "a sensor's dropout is listed, and stays out of its hour's means" with scenarios {
@@ -765,17 +689,9 @@ test "a sensor's dropout is listed, and stays out of its hour's means" with scen
     2026-01-12 08:20,28,35,0,0.0
     2026-01-12 09:00,22,0.01,0,80
     """
-  stdout = """
+  report = """
     Comfortable              1   50.0%
-    Let in outdoor air       0    0.0%
-    Heat                     0    0.0%
-    Cool                     0    0.0%
-    Dry                      0    0.0%
     Humidify                 1   50.0%
-    Heat and dry             0    0.0%
-    Heat and humidify        0    0.0%
-    Cool and dry             0    0.0%
-    Cool and humidify        0    0.0%
     Valid hours              2
 
     Condensation risk        0
@@ -790,7 +706,7 @@ test "a sensor's dropout is listed, and stays out of its hour's means" with scen
     2026-01-12 09:00: 22 °C and 0.01% indoors, 0 °C and 80% outdoors. Humidify: +4.999 g/kg.
 
     """
-  expect_report(Inputs { room }, "--list --average", stdout)
+  expect_report(Inputs { room }, "--list --average", report)
 }
 
 test "a dropout in the outdoor file is no row's weather" with scenarios {
@@ -805,17 +721,8 @@ test "a dropout in the outdoor file is no row's weather" with scenarios {
     2026-07-10 12:30,32,30
     2026-07-10 15:00,0,0
     """
-  stdout = """
-    Comfortable              0    0.0%
-    Let in outdoor air       0    0.0%
-    Heat                     0    0.0%
+  report = """
     Cool                     1  100.0%
-    Dry                      0    0.0%
-    Humidify                 0    0.0%
-    Heat and dry             0    0.0%
-    Heat and humidify        0    0.0%
-    Cool and dry             0    0.0%
-    Cool and humidify        0    0.0%
     Valid hours              1
 
     Condensation risk        0
@@ -828,7 +735,7 @@ test "a dropout in the outdoor file is no row's weather" with scenarios {
     2026-07-10 12:00: 28 °C and 35% indoors, 32 °C and 30% outdoors. Cool: -2.00 °C.
 
     """
-  expect_report(Inputs { room, outdoor }, "--list --outdoor weather.csv", stdout)
+  expect_report(Inputs { room, outdoor }, "--list --outdoor weather.csv", report)
 }
 
 test "a saturated cellar is at risk, however warm it is outside" with scenarios {
@@ -840,17 +747,8 @@ test "a saturated cellar is at risk, however warm it is outside" with scenarios 
     2026-07-12 10:30,17,90,30,70
     2026-07-12 11:00,17,100,16,95
     """
-  stdout = """
-    Comfortable              0    0.0%
-    Let in outdoor air       0    0.0%
-    Heat                     0    0.0%
-    Cool                     0    0.0%
-    Dry                      0    0.0%
-    Humidify                 0    0.0%
+  report = """
     Heat and dry             4  100.0%
-    Heat and humidify        0    0.0%
-    Cool and dry             0    0.0%
-    Cool and humidify        0    0.0%
     Valid hours              4
 
     Condensation risk        3
@@ -863,5 +761,5 @@ test "a saturated cellar is at risk, however warm it is outside" with scenarios 
     2026-07-12 11:00: 17 °C and 100% indoors, 16 °C and 95% outdoors. Heat and dry: +3.00 °C and -1.670 g/kg. Condensation risk on a wall at 16.70 °C.
 
     """
-  expect_report(Inputs { room }, "--list --average", stdout)
+  expect_report(Inputs { room }, "--list --average", report)
 }
