@@ -161,6 +161,31 @@ test "an hour that no setting would fix is counted and listed under another reme
   expect in_halves.ends_with("outdoors. Cool: -1.00 °C.\n")
 }
 
+test "in a concave zone, a setting that misses gives way to a higher one or to a machine"
+    with scenarios {
+  zone = "temp_c,g_per_kg\n20,5\n26,5\n26,11\n24,11\n24,6\n22,6\n22,11\n20,11\n"
+  room = """
+    time,indoor_c,indoor_rh,outdoor_c,outdoor_rh
+    2026-03-02 00:00,26.5,40,14.5,80
+    2026-03-02 01:00,26.5,40,12,90
+    2026-03-02 02:00,27,35,-5,80
+    """
+  report = """
+    Let in outdoor air       1   33.3%
+    Cool                     2   66.7%
+    Valid hours              3
+
+    Condensation risk        0
+    Rows left off            0
+
+    2026-03-02 00:00: 26.5 °C and 40% indoors, 14.5 °C and 80% outdoors. Let in outdoor air: 50% outdoor air.
+    2026-03-02 01:00: 26.5 °C and 40% indoors, 12 °C and 90% outdoors. Cool: -0.50 °C.
+    2026-03-02 02:00: 27 °C and 35% indoors, -5 °C and 80% outdoors. Cool: -1.00 °C.
+
+    """
+  expect_report(Inputs { room, zone }, "--list --damper-step 25", report)
+}
+
 test "a step that isn't a whole number from 1 to 100 is refused, and saves no chart"
     with scenarios {
   step = each("0", "101", "-25", "12.5", "25%", "1e1", "half", "99999999999999999999", "")

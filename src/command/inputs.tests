@@ -1,7 +1,38 @@
 // Rows that are left off, and input files that are refused.
 import server/scenarios
+import ../fixtures { log_of }
 import ../main {
   Inputs, command, expect_report, outcome_of, refusal, run_on, usual_inputs, with_inputs,
+}
+
+test "a spreadsheet's blank row is skipped, and its damaged rows are listed" with scenarios {
+  rows = [
+    "time,indoor_c,indoor_rh,outdoor_c,outdoor_rh,note",
+    `2026-03-02 07:00,21,45,5,80,"door, open"`,
+    ",,,,,",
+    "2026-03-02 08:00,21,5,45,5,80,",
+    `2026-03-02 09:00,21,45,5,80,12" fan`,
+    "2026-02-30 10:00,21,45,5,80,",
+    "2026-03-02 11:00,21,100.005,5,80,",
+    "2026-03-02 11:30,21.004,45,5,100.004,",
+  ]
+  room = rows.join("\r\n") + "\r\n"
+  report = """
+    Comfortable              2  100.0%
+    Valid hours              2
+
+    Condensation risk        0
+    Rows left off            4
+      line 4: expected 6 cells, but found 7
+      line 5: an unquoted cell contains a quote
+      line 6: time "2026-02-30 10:00" isn't a time such as 2026-01-31 14:00
+      line 7: indoor_rh "100.005" isn't between 0 and 100%
+
+    2026-03-02 07:00: 21 °C and 45% indoors, 5 °C and 80% outdoors. Comfortable.
+    2026-03-02 11:30: 21 °C and 45% indoors, 5 °C and 100% outdoors. Comfortable.
+
+    """
+  expect_report(Inputs { room }, "--list", report)
 }
 
 test "a sensor's dropout is listed, and stays out of its hour's means" with scenarios {
@@ -50,4 +81,16 @@ test "an input that can't be used is named" with scenarios {
     == refusal("zone.csv: the comfort zone needs at least three different corners")
   inputs.saturation = "temp_c,g_per_kg\n"
   expect run_on(inputs) == refusal("table.csv: the table needs at least two rows")
+}
+
+test "a zone whose corners are out of order is refused" with scenarios {
+  zone = "temp_c,g_per_kg\n20,5\n26,11\n26,5\n20,11\n"
+  expect run_on(Inputs { room: log_of(["2026-03-02 00:00,23,45,20,50"]), zone })
+    == refusal("zone.csv: the comfort zone's outline runs into itself; list the corners in order")
+}
+
+test "a table in which warmer air holds less is refused" with scenarios {
+  saturation = "temp_c,g_per_kg\n0,3.8\n10,7.7\n20,14.8\n30,2.73\n"
+  expect run_on(Inputs { room: log_of(["2026-03-02 00:00,23,45,20,50"]), saturation })
+    == refusal("table.csv: air at 30.00 °C can't hold less water than colder air")
 }

@@ -8,6 +8,31 @@ test "--wall-factor changes the risk, and has to be from 0 to 1" with scenarios 
   expect run_on(usual_inputs(), "--wall-factor 1.1").printed.exit_code == 2
 }
 
+test "a wall at the dew point is at risk, and one just above it isn't" with scenarios {
+  room = """
+    time,indoor_c,indoor_rh,outdoor_c,outdoor_rh
+    2026-03-02 00:00,20,100,20,50
+    2026-03-02 01:00,20,52.62,0,80
+    2026-03-02 02:00,20,52.61,0,80
+    2026-03-02 03:00,20,52.62,0.02,80
+    """
+  report = """
+    Comfortable              3   75.0%
+    Let in outdoor air       1   25.0%
+    Valid hours              4
+
+    Condensation risk        2
+    Rows left off            0
+
+    2026-03-02 01:00: 20 °C and 52.62% indoors, 0 °C and 80% outdoors. Comfortable. Condensation risk on a wall at 10.00 °C.
+    2026-03-02 02:00: 20 °C and 52.61% indoors, 0 °C and 80% outdoors. Comfortable.
+    2026-03-02 03:00: 20 °C and 52.62% indoors, 0.02 °C and 80% outdoors. Comfortable.
+    2026-03-02 00:00: 20 °C and 100% indoors, 20 °C and 50% outdoors. Let in outdoor air: 50.8% outdoor air. Condensation risk on a wall at 20.00 °C.
+
+    """
+  expect_report(Inputs { room }, "--list --wall-factor 0.5", report)
+}
+
 test "a saturated cellar is at risk, however warm it is outside" with scenarios {
   room = """
     time,indoor_c,indoor_rh,outdoor_c,outdoor_rh
