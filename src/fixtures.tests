@@ -43,22 +43,22 @@ pub fn notched_zone() -> Zone {
   ])
 }
 
-pub fn log_of(rows: [Str]) -> Text {
+pub fn log_of(rows: [Text]) -> Text {
   "time,indoor_c,indoor_rh,outdoor_c,outdoor_rh\n{rows.join("\n")}\n"
 }
 
-pub fn weather_of(rows: [Str]) -> Weather {
+pub fn weather_of(rows: [Text]) -> Weather {
   Weather.read("time,outdoor_c,outdoor_rh\n{rows.join("\n")}\n", sea_level())
 }
 
-pub fn survey_of(rows: [Str], method: Method = Method {}, damper: Damper? = none) -> Survey {
+pub fn survey_of(rows: [Text], method: Method = Method {}, damper: Damper? = none) -> Survey {
   Survey(Readings.read(log_of(rows), sea_level(), method), sea_level(), usual_zone(), 0.7, damper)
 }
 
 pub fn averaged() -> Method { Method { is_averaged: true } }
 
 // Two hours to heat, one to air, a comfortable one with a wet wall, and an impossible one.
-pub const mixed_day: [Str] = [
+pub const mixed_day: List<Text> = [
   "2026-01-05 00:00,17,50,2,80",
   "2026-01-05 01:00,28,40,15,60",
   "2026-01-05 02:00,21,104,2,80",
@@ -91,5 +91,5 @@ pub fn room_with_every_case() -> Survey {
     }
   }
 
-  survey_of([rows.join("\n")])
+  survey_of(rows)
 }

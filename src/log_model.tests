@@ -157,17 +157,15 @@ fn mixed(room: [Entry], outdoors: [Entry]) -> MixedOffsets? {
 }
 
 fn expect_as_modeled(room: [Entry], outdoors: [Entry], has_file: Bool) {
-  room_file =
+  room_rows =
     room.map(entry => "{entry.time()},{mean_cells([entry])},{mean_cells([entry.own_weather()])}")
-  outdoor_file = outdoors.map(entry => "{entry.time()},{mean_cells([entry])}")
+  outdoor_rows = outdoors.map(entry => "{entry.time()},{mean_cells([entry])}")
   (valid, outdoor_listed) = sift_weather(outdoors)
   for is_averaged in [false, true] {
-    weather = if has_file { weather_of([outdoor_file.join("\n")]) } else { none }
+    weather = if has_file { weather_of(outdoor_rows) } else { none }
     refusal: MixedOffsets? = if has_file { mixed(room, outdoors) } else { none }
-    found = survey_of([room_file.join("\n")], Method {
-      is_averaged,
-      weather,
-    }) catch MixedOffsets(e) {
+    method = Method { is_averaged, weather }
+    found = survey_of(room_rows, method) catch MixedOffsets(e) {
       expect refusal == e
       continue
     }

@@ -1,6 +1,6 @@
 import ./fixtures { averaged, log_of, point, sea_level }
 
-fn flaws(rows: [Str], method: Method = Method {}) -> List<Text> {
+fn flaws(rows: [Text], method: Method = Method {}) -> List<Text> {
   Readings.read(log_of(rows), sea_level(), method).left_off.map(flaw => "{flaw}")
 }
 
@@ -68,7 +68,7 @@ test "a moment counts once, even on two clocks that are half an hour apart" {
 test "hours that follow each other are all kept, on any clock and in any order" {
   offset = each("Z", "+05:30", "+05:45", "-03:30")
   stamps = ["1970-01-01 00:59", "1969-12-31 23:59", "1970-01-01 01:00"]
-  expect flaws([stamps.map(stamp => "{stamp}{offset},21,40,5,80").join("\n")]) == []
+  expect flaws(stamps.map(stamp => "{stamp}{offset},21,40,5,80")) == []
 }
 
 test "a bad row doesn't use up its hour" {
@@ -82,8 +82,8 @@ test "a leap second doesn't take the next hour's place" {
 
 test "an averaged row repeats the time only of a row that was used, and that's checked first" {
   stamps = ["07:10Z", "07:20Z", "12:50:00.5+05:30", "13:00+05:30", "07:30Z"]
-  rows = stamps.map(stamp => "2026-01-05 {stamp},21,40,5,80").join("\n")
-  expect flaws([rows], averaged()) == [
+  rows = stamps.map(stamp => "2026-01-05 {stamp},21,40,5,80")
+  expect flaws(rows, averaged()) == [
     `line 4: time "2026-01-05 12:50:00.5+05:30" repeats the time of line 3`,
     `line 5: time "2026-01-05 13:00+05:30" repeats the hour of line 2`,
   ]

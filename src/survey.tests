@@ -21,7 +21,7 @@ test "percentages add up to 100, and a remedy with no hours gets none" (counts: 
 }
 
 test "a warning gives the coldest wall that's wet, though a dry one is colder" {
-  rows: [Str] = [
+  rows: List<Text> = [
     "2026-01-05 07:00,24,95,0,80",
     "2026-01-05 07:20,20,10,-10,80",
     "2026-01-05 07:40,22,95,0,80",

@@ -169,7 +169,7 @@ test "just the wet hours have rings, which are under their marks and counted in 
 }
 
 test "an averaged hour has one mark, at its means, with one ring for all its wet rows" {
-  rows: [Str] = [
+  rows: List<Text> = [
     "2026-01-05 07:40,20,90,0,80",
     "2026-01-05 07:00,24,90,4,60",
     "2026-01-05 07:20,22,0.01,2,70",
