@@ -271,51 +271,3 @@ fn add_weather(own: Indoors, log: Sheet, row: Row, saturation: Table, method: Me
 
   Reading { line: row.line, second, hour, has_offset, time: own.time, indoor: own.sample, outdoor }
 }
-
-// Each hour's rows. Hours come in the order of their first rows.
-pub fn Readings.by_hour(self) -> List<List<Reading>> {
-  claim @is_split_into(result)
-  claim every rows in result {
-    every row in rows { @valid.has(row) }
-  }
-
-  if not @is_averaged { return @valid.map(reading => [reading]) }
-  @valid.group_by(reading => reading.hour).values()
-}
-
-// Every row that's used is in exactly one of these hours, and they have no other rows.
-pub spec fn Readings.is_split_into(self, hours: [List<Reading>]) -> Bool {
-  if not @is_averaged {
-    return hours.size == @valid.size and every i, rows in hours { rows == [@valid[i]] }
-  }
-
-  (every rows in hours {
-    rows.size > 0 and rows == @valid.filter(row => row.hour == rows[0].hour)
-  })
-    and (every i in 0..hours.size {
-      every j in 0..i { hours[j][0].hour != hours[i][0].hour }
-    })
-    and every row in @valid {
-      any rows in hours { rows[0].hour == row.hour }
-    }
-}
-
-// What stands for an hour on the chart: its first row's time, with the means of all its rows.
-pub fn Reading.mean(rows: [Reading], saturation: Table) -> Reading {
-  require rows.size > 0
-  claim result.is_mean_of(rows) and result.is_possible(saturation)
-  claim if rows is [only] and only.is_possible(saturation) { result == only }
-
-  Reading {
-    ..rows[0],
-    indoor: Sample.mean(rows.map(row => row.indoor), saturation),
-    outdoor: Sample.mean(rows.map(row => row.outdoor), saturation),
-  }
-}
-
-pub spec fn Reading.is_mean_of(self, rows: [Reading]) -> Bool {
-  rows.size > 0
-    and self == Reading { ..rows[0], indoor: @indoor, outdoor: @outdoor }
-    and @indoor.is_mean_of(rows.map(row => row.indoor))
-    and @outdoor.is_mean_of(rows.map(row => row.outdoor))
-}

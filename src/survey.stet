@@ -1,5 +1,6 @@
 // All that's known about a room. The report and the chart both show this, and decide nothing.
 import ./damper { Damper }
+import ./hourly
 import ./readings { Reading, Readings }
 import ./remedy { Advice, Remedy, advise }
 import ./saturation { Table }
@@ -41,7 +42,7 @@ pub type Survey {
     }
   }
   claim every hour in @hours {
-    hour.reading.is_mean_of(hour.rows) and hour.reading.is_possible(@saturation)
+    hourly.is_mean_of(hour.reading, hour.rows) and hour.reading.is_possible(@saturation)
   }
   claim every hour in @hours { hour.has_its_rows_walls(@wall_factor, @saturation) }
 
@@ -78,7 +79,7 @@ pub fn Survey.new(
     }
   }
 
-  groups = log.by_hour()
+  groups = hourly.split(log)
   prove every rows in groups {
     every row in rows { row.is_possible(saturation) }
   }
@@ -97,7 +98,7 @@ pub fn Survey.new(
 }
 
 pub spec fn Survey.is_made_from(self, log: Readings) -> Bool {
-  log.is_split_into(@hours.map(hour => hour.rows))
+  hourly.is_split_into(log, @hours.map(hour => hour.rows))
     and (log.is_averaged or @hours.map(hour => hour.reading) == log.valid)
     and @is_averaged == log.is_averaged
     and @left_off == log.left_off
@@ -117,7 +118,7 @@ fn Hour.new(
     if row.is_possible(saturation) and row.indoor.humidity == 100 { result.is_at_risk() }
   }
 
-  reading = Reading.mean(rows, saturation)
+  reading = hourly.mean(rows, saturation)
   advice = advise(zone, reading.indoor.air, reading.outdoor.air, damper)
   walls =
     rows.map(row => Wall.between(row.indoor.air, row.outdoor.air.temperature, factor, saturation))
