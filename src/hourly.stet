@@ -11,7 +11,7 @@ pub fn split(log: Readings) -> List<List<Reading>> {
   }
 
   if not log.is_averaged { return log.valid.map(reading => [reading]) }
-  log.valid.group_by(reading => reading.hour).values()
+  log.valid.group_by(reading => reading.when.hour).values()
 }
 
 // Every row that's used is in exactly one of these hours, and they have no other rows.
@@ -21,13 +21,13 @@ pub spec fn is_split_into(log: Readings, hours: [List<Reading>]) -> Bool {
   }
 
   (every rows in hours {
-    rows.size > 0 and rows == log.valid.filter(row => row.hour == rows[0].hour)
+    rows.size > 0 and rows == log.valid.filter(row => row.when.hour == rows[0].when.hour)
   })
     and (every i in 0..hours.size {
-      every j in 0..i { hours[j][0].hour != hours[i][0].hour }
+      every j in 0..i { hours[j][0].when.hour != hours[i][0].when.hour }
     })
     and every row in log.valid {
-      any rows in hours { rows[0].hour == row.hour }
+      any rows in hours { rows[0].when.hour == row.when.hour }
     }
 }
 

@@ -1,18 +1,17 @@
 // Sorts the rows of a sensor log into possible readings and ones that are left off.
+import ./observation { Observation, has_kind, observation_in }
 import ./offsets { MixedOffsets, Offsets, find_mixed }
 import ./sample { Sample, read_sample }
 import ./saturation { Table }
 import ./sheet { Flaw, Row, Sheet, lines_below_header }
-import ./stamp { Stamp, read_stamp }
+import ./stamp { Stamp }
 import ./timeline { Timeline, overlap }
 import ./weather { Weather }
 
 pub data Reading {
   line: Int,
-  second: Int,  // when it was logged, in seconds since 1970
-  hour: Int,    // when its hour began, likewise
-  has_offset: Bool,
-  time: Text,
+  time: Text,  // as it was written
+  when: Stamp,
   indoor: Sample,
   outdoor: Sample,
 }
@@ -37,7 +36,7 @@ pub spec fn Reading.is_possible(self, saturation: Table) -> Bool {
 
 pub spec fn Reading.has_nearest(self, given: Weather) -> Bool {
   any chosen in given.valid {
-    chosen.outdoor == @outdoor and given.is_nearest(chosen, @second)
+    chosen.sample == @outdoor and given.is_nearest(chosen, @when.second)
   }
 }
 
@@ -60,7 +59,7 @@ pub spec fn Readings.follows(self, method: Method) -> Bool {
 spec fn Readings.has_one_kind_of_time(self, method: Method) -> Bool {
   if method.weather is some(given) {
     every reading in @valid {
-      every other in given.valid { other.has_offset == reading.has_offset }
+      every other in given.valid { other.when.has_offset == reading.when.has_offset }
     }
   } else {
     true
@@ -75,8 +74,8 @@ spec fn Readings.accounts_for(self, lines: [Int]) -> Bool {
 // No moment is in two hours, even if their clocks differ by part of an hour. Rows that are averaged
 // may share an hour, but not a second.
 spec fn clash(a: Reading, b: Reading, is_averaged: Bool) -> Bool {
-  (is_averaged and a.second == b.second)
-    or (overlap(a.hour, b.hour) and not (is_averaged and a.hour == b.hour))
+  (is_averaged and a.when.second == b.when.second)
+    or (overlap(a.when.hour, b.when.hour) and not (is_averaged and a.when.hour == b.when.hour))
 }
 
 spec fn has_no_clash(readings: [Reading], is_averaged: Bool) -> Bool {
@@ -104,23 +103,14 @@ spec fn are_read_from(
 }
 
 spec fn reading_in(log: Sheet, row: Row, saturation: Table, method: Method) -> Reading? {
-  add_weather(read_indoors(log, row, saturation), log, row, saturation, method) catch _ {
-    return none
-  }
-}
-
-// Whether a row whose own cells are valid has this kind of time, even if it's then left off.
-spec fn has_kind(log: Sheet, rows: [Row], saturation: Table, has_offset: Bool) -> Bool {
-  any row in rows { stamp_in(log, row, saturation)?.has_offset == has_offset }
-}
-
-spec fn stamp_in(log: Sheet, row: Row, saturation: Table) -> Stamp? {
-  read_indoors(log, row, saturation).when catch _ { return none }
+  indoors = try observation_in(log, row, "indoor", saturation)
+  Reading(indoors, log, row, saturation, method) catch _ { return none }
 }
 
 spec fn mixes_offsets(log: Sheet, saturation: Table, method: Method) -> Bool {
   method.weather is some(given) and every has_offset in [true, false] {
-    has_kind(log, log.rows, saturation, has_offset) or given.offsets.line(has_offset) is not none
+    has_kind(log, log.rows, "indoor", saturation, has_offset)
+      or given.offsets.line(has_offset) is not none
   }
 }
 
@@ -174,17 +164,17 @@ fn sift(log: Sheet, saturation: Table, method: Method) -> Readings {
     )
 
     // `taken` has just the hours that were kept.
-    invariant every kept in valid { taken.has(kept.hour) }
+    invariant every kept in valid { taken.has(kept.when.hour) }
     invariant every hour: Int {
       if taken.has(hour) {
-        any kept in valid { kept.hour == hour }
+        any kept in valid { kept.when.hour == hour }
       }
     }
 
     // When rows are averaged, `line_at` has just the seconds that were kept.
-    invariant every kept in valid { not method.is_averaged or line_at.has(kept.second) }
+    invariant every kept in valid { not method.is_averaged or line_at.has(kept.when.second) }
     invariant every second, _ in line_at {
-      any kept in valid { kept.second == second }
+      any kept in valid { kept.when.second == second }
     }
 
     // No good row so far was left off without cause.
@@ -193,10 +183,10 @@ fn sift(log: Sheet, saturation: Table, method: Method) -> Readings {
     // `offsets` has just the kinds of time in the rows so far.
     invariant every has_offset in [true, false] {
       (offsets.line(has_offset) is not none)
-        == has_kind(log, log.rows[..at], saturation, has_offset)
+        == has_kind(log, log.rows[..at], "indoor", saturation, has_offset)
     }
 
-    invariant every kept in valid { offsets.line(kept.has_offset) is not none }
+    invariant every kept in valid { offsets.line(kept.when.has_offset) is not none }
 
     valid.push(
       read_new_row(log, row, saturation, method, edit taken, edit line_at, edit offsets)
@@ -224,50 +214,42 @@ fn read_new_row(
   edit line_at: Map<Int, Int>,
   edit offsets: Offsets,
 ) -> Reading {
-  own = read_indoors(log, row, saturation)
-  offsets.note(own.when.has_offset, row.line)
-  reading = add_weather(own, log, row, saturation, method)
-  if method.is_averaged and line_at.get(reading.second) is some(line) {
+  indoors = Observation.read(log, row, "indoor", saturation)
+  offsets.note(indoors.when.has_offset, row.line)
+  reading = Reading(indoors, log, row, saturation, method)
+  if method.is_averaged and line_at.get(reading.when.second) is some(line) {
     fail log.cell(row, "time").flaw("repeats the time of line {line}")
   }
 
-  match taken.overlapping(reading.hour) {
-    none => taken.add(timeline.Entry { hour: reading.hour, line: row.line })
-    some(same) if method.is_averaged and same.hour == reading.hour => {}
+  match taken.overlapping(reading.when.hour) {
+    none => taken.add(timeline.Entry { hour: reading.when.hour, line: row.line })
+    some(same) if method.is_averaged and same.hour == reading.when.hour => {}
     some(other) => fail log.cell(row, "time").flaw("repeats the hour of line {other.line}")
   }
 
-  if method.is_averaged { line_at[reading.second] = row.line }
+  if method.is_averaged { line_at[reading.when.second] = row.line }
   reading
 }
 
-// What a row says about the room.
-data Indoors { time: Text, when: Stamp, sample: Sample }
-
-fn read_indoors(log: Sheet, row: Row, saturation: Table) -> Indoors {
-  claim if succeeds { result.sample.is_possible(saturation) }
-  claim if fails Flaw(flaw) { flaw.line == row.line }
-
-  time = log.cell(row, "time")
-  Indoors {
-    time: time.text,
-    when: read_stamp(time),
-    sample: read_sample(log, row, "indoor", saturation),
-  }
-}
-
-fn add_weather(own: Indoors, log: Sheet, row: Row, saturation: Table, method: Method) -> Reading {
+// Pairs what a row says about the room with the outdoor air at that time.
+fn Reading.new(
+  indoors: Observation,
+  log: Sheet,
+  row: Row,
+  saturation: Table,
+  method: Method,
+) -> Reading {
   claim if succeeds and method.is_possible(saturation) { result.outdoor.is_possible(saturation) }
   claim if succeeds and method.weather is some(given) { result.has_nearest(given) }
   claim if succeeds { result.line == row.line }
   claim if fails Flaw(flaw) { flaw.line == row.line }
 
-  Stamp { second, hour, has_offset } = own.when
+  time = log.cell(row, "time")
   outdoor = match method.weather {
     none => read_sample(log, row, "outdoor", saturation)
-    some(given) => given.nearest(second)?.outdoor
-      else fail log.cell(row, "time").flaw("has no outdoor reading within an hour")
+    some(given) => given.nearest(indoors.when.second)?.sample
+      else fail time.flaw("has no outdoor reading within an hour")
   }
 
-  Reading { line: row.line, second, hour, has_offset, time: own.time, indoor: own.sample, outdoor }
+  Reading { line: row.line, time: time.text, when: indoors.when, indoor: indoors.sample, outdoor }
 }

@@ -8,10 +8,8 @@ test "a row becomes two points on the chart" {
   expect Readings.read(log_of(["2026-01-05 07:00,20,100,-20,0.01"]), sea_level()).valid == [
     Reading {
       line: 2,
-      second: 1_767_596_400,
-      hour: 1_767_596_400,
-      has_offset: false,
       time: "2026-01-05 07:00",
+      when: Stamp { second: 1_767_596_400, hour: 1_767_596_400, has_offset: false },
       indoor: Sample { air: point(20, 14.76), humidity: 100 },
       outdoor: Sample { air: point(-20, 0), humidity: 0.01 },
     },

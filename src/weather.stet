@@ -1,25 +1,22 @@
 // Outdoor readings from a file of their own, and which of them goes with a moment indoors.
+import ./observation { Observation, has_kind, observation_in }
 import ./offsets { Offsets }
-import ./sample { Sample, read_sample }
 import ./saturation { Table }
 import ./sheet { Flaw, Row, Sheet, lines_below_header }
-import ./stamp { read_stamp }
 
 const columns: [Str] = ["time", "outdoor_c", "outdoor_rh"]
 const max_gap_seconds = 3600
-
-pub data Observation { line: Int, second: Int, has_offset: Bool, outdoor: Sample }
 
 pub type Weather {
   pub readonly valid: List<Observation>,
   pub readonly left_off: List<Flaw>,
   pub readonly offsets: Offsets,  // counts repeats too
 }
-  claim every kept in @valid { @offsets.line(kept.has_offset) is not none }
-  claim @valid.strictly_sorted((a, b) => a.second < b.second)
+  claim every kept in @valid { @offsets.line(kept.when.has_offset) is not none }
+  claim @valid.strictly_sorted((a, b) => a.when.second < b.when.second)
 
 pub spec fn Weather.is_possible(self, saturation: Table) -> Bool {
-  every kept in @valid { kept.outdoor.is_possible(saturation) }
+  every kept in @valid { kept.sample.is_possible(saturation) }
 }
 
 // Each of these lines is either valid or listed, once, and no other line is.
@@ -30,11 +27,11 @@ spec fn Weather.accounts_for(self, lines: [Int]) -> Bool {
 // Every observation is what its row says, and a good row is only left off if one has its second.
 spec fn are_read_from(valid: [Observation], log: Sheet, rows: [Row], saturation: Table) -> Bool {
   (every kept in valid {
-    any row in rows { observation_in(log, row, saturation) == kept }
+    any row in rows { observation_in(log, row, "outdoor", saturation) == kept }
   })
     and every row in rows {
-      if observation_in(log, row, saturation) is some(good) {
-        any kept in valid { kept.second == good.second }
+      if observation_in(log, row, "outdoor", saturation) is some(good) {
+        any kept in valid { kept.when.second == good.when.second }
       }
     }
 }
@@ -42,14 +39,8 @@ spec fn are_read_from(valid: [Observation], log: Sheet, rows: [Row], saturation:
 // A kind of time is noted exactly when a good row has it.
 spec fn are_noted_from(offsets: Offsets, log: Sheet, rows: [Row], saturation: Table) -> Bool {
   every has_offset in [true, false] {
-    (offsets.line(has_offset) is not none) == any row in rows {
-      observation_in(log, row, saturation)?.has_offset == has_offset
-    }
+    (offsets.line(has_offset) is not none) == has_kind(log, rows, "outdoor", saturation, has_offset)
   }
-}
-
-spec fn observation_in(log: Sheet, row: Row, saturation: Table) -> Observation? {
-  read_row(log, row, saturation) catch _ { return none }
 }
 
 // Fails only for a bad header.
@@ -81,12 +72,12 @@ fn sift(log: Sheet, saturation: Table) -> Weather {
     )
 
     // `line_at` has just the seconds that were kept, so none is kept twice.
-    invariant every kept in valid { line_at.has(kept.second) }
+    invariant every kept in valid { line_at.has(kept.when.second) }
     invariant every second, _ in line_at {
-      any kept in valid { kept.second == second }
+      any kept in valid { kept.when.second == second }
     }
 
-    invariant valid.all_distinct(kept => kept.second)
+    invariant valid.all_distinct(kept => kept.when.second)
 
     // No good row so far was left off without cause.
     invariant are_read_from(valid, log, log.rows[..at], saturation)
@@ -99,7 +90,7 @@ fn sift(log: Sheet, saturation: Table) -> Weather {
     }
   }
 
-  valid.sort_by_int(kept => kept.second)
+  valid.sort_by_int(kept => kept.when.second)
   Weather { valid, left_off, offsets }
 }
 
@@ -111,47 +102,35 @@ fn read_new_row(
   edit line_at: Map<Int, Int>,
   edit offsets: Offsets,
 ) -> Observation {
-  observation = read_row(log, row, saturation)
-  offsets.note(observation.has_offset, row.line)
-  if line_at.get(observation.second) is some(line) {
+  observation = Observation.read(log, row, "outdoor", saturation)
+  offsets.note(observation.when.has_offset, row.line)
+  if line_at.get(observation.when.second) is some(line) {
     fail log.cell(row, "time").flaw("repeats the time of line {line}")
   }
 
-  line_at[observation.second] = row.line
+  line_at[observation.when.second] = row.line
   observation
-}
-
-fn read_row(log: Sheet, row: Row, saturation: Table) -> Observation {
-  claim if succeeds {
-    result.outdoor.is_possible(saturation) and result.line == row.line
-  }
-
-  claim if fails Flaw(flaw) { flaw.line == row.line }
-
-  when = read_stamp(log.cell(row, "time"))
-  outdoor = read_sample(log, row, "outdoor", saturation)
-  Observation { line: row.line, second: when.second, has_offset: when.has_offset, outdoor }
 }
 
 // It's within an hour, and every other valid one is further away, or as far away and later.
 pub spec fn Weather.is_nearest(self, chosen: Observation, second: Int) -> Bool {
-  gap = (chosen.second - second).abs()
+  gap = (chosen.when.second - second).abs()
   gap <= 3600 and every other in @valid {
-    other_gap = (other.second - second).abs()
-    gap < other_gap or (gap == other_gap and chosen.second <= other.second)
+    other_gap = (other.when.second - second).abs()
+    gap < other_gap or (gap == other_gap and chosen.when.second <= other.when.second)
   }
 }
 
 pub fn Weather.nearest(self, second: Int) -> Observation? {
   claim if result is some(chosen) { @valid.has(chosen) and @is_nearest(chosen, second) }
   claim if result is none {
-    every other in @valid { (other.second - second).abs() > 3600 }
+    every other in @valid { (other.when.second - second).abs() > 3600 }
   }
 
-  next = @valid.partition_point(kept => kept.second < second)
+  next = @valid.partition_point(kept => kept.when.second < second)
   neighbors = @valid[max(next - 1, 0)..min(next + 1, @valid.size)]
 
   // In a tie, `min_by` gives the first, which is the earlier.
-  closest = try neighbors.min_by(kept => (kept.second - second).abs())
-  if (closest.second - second).abs() <= max_gap_seconds { closest } else { none }
+  closest = try neighbors.min_by(kept => (kept.when.second - second).abs())
+  if (closest.when.second - second).abs() <= max_gap_seconds { closest } else { none }
 }
