@@ -1,4 +1,5 @@
 // What one row of a log says about one place, indoors or outdoors.
+import ./offsets { Offsets }
 import ./sample { Sample, read_sample }
 import ./saturation { Table }
 import ./sheet { Flaw, Row, Sheet }
@@ -32,5 +33,18 @@ pub spec fn has_kind(
 ) -> Bool {
   any row in rows {
     observation_in(log, row, place, saturation)?.when.has_offset == has_offset
+  }
+}
+
+// `offsets` has just the kinds of time in these rows.
+pub spec fn are_noted_from(
+  offsets: Offsets,
+  log: Sheet,
+  rows: [Row],
+  place: Str,
+  saturation: Table,
+) -> Bool {
+  every has_offset in [true, false] {
+    (offsets.line(has_offset) is not none) == has_kind(log, rows, place, saturation, has_offset)
   }
 }

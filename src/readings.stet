@@ -1,11 +1,12 @@
 // Sorts the rows of a sensor log into possible readings and ones that are left off.
-import ./observation { Observation, has_kind, observation_in }
-import ./offsets { MixedOffsets, Offsets, find_mixed }
+import ./observation { Observation, are_noted_from, has_kind, observation_in }
+import ./offsets { MixedOffsets, find_mixed }
 import ./sample { Sample, read_sample }
 import ./saturation { Table }
 import ./sheet { Flaw, Row, Sheet, lines_below_header }
+import ./sieve { Sieve }
 import ./stamp { Stamp }
-import ./timeline { Timeline, overlap }
+import ./timeline { overlap }
 import ./weather { Weather }
 
 pub data Reading {
@@ -135,100 +136,41 @@ pub fn Readings.read(file: [u8], saturation: Table, method: Method = Method {}) 
     }
   }
 
-  sift(Sheet.read(file, method.columns()), saturation, method)
-}
-
-fn sift(log: Sheet, saturation: Table, method: Method) -> Readings {
-  proved require method.is_possible(saturation)
-  claim if mixes_offsets(log, saturation, method) { fails MixedOffsets } else { succeeds }
-  claim if succeeds { result.valid.size + result.left_off.size == log.rows.size }
-  claim if succeeds { result.accounts_for(log.rows.map(row => row.line)) }
-  claim if succeeds {
-    every reading in result.valid { reading.is_possible(saturation) }
-  }
-
-  claim if succeeds { result.follows(method) }
-  claim if succeeds { has_no_clash(result.valid, method.is_averaged) }
-  claim if succeeds { result.has_one_kind_of_time(method) }
-  claim if succeeds {
-    are_read_from(result.valid, log, log.rows, saturation, method)
-  }
-
+  log = Sheet.read(file, method.columns())
   var valid = List<Reading>(), left_off = List<Flaw>()
-  var taken = Timeline(), line_at = Map<Int, Int>(), offsets = Offsets {}
+  var sieve = Sieve(if method.is_averaged { :whole_hours } else { :one_per_hour })
   for at, row in log.rows {
-    // Each row so far is used or is listed.
+    // Each row so far is used or is listed, and no good one was left off without cause.
     invariant is_permutation(
       valid.map(reading => reading.line) + left_off.map(flaw => flaw.line),
       log.rows[..at].map(done => done.line),
     )
 
-    // `taken` has just the hours that were kept.
-    invariant every kept in valid { taken.has(kept.when.hour) }
-    invariant every hour: Int {
-      if taken.has(hour) {
-        any kept in valid { kept.when.hour == hour }
-      }
-    }
-
-    // When rows are averaged, `line_at` has just the seconds that were kept.
-    invariant every kept in valid { not method.is_averaged or line_at.has(kept.when.second) }
-    invariant every second, _ in line_at {
-      any kept in valid { kept.when.second == second }
-    }
-
-    // No good row so far was left off without cause.
     invariant are_read_from(valid, log, log.rows[..at], saturation, method)
+    invariant every kept in valid { kept.is_possible(saturation) }
+    invariant has_no_clash(valid, method.is_averaged)
 
-    // `offsets` has just the kinds of time in the rows so far.
-    invariant every has_offset in [true, false] {
-      (offsets.line(has_offset) is not none)
-        == has_kind(log, log.rows[..at], "indoor", saturation, has_offset)
-    }
+    // The sieve has seen just these rows.
+    invariant sieve.used == valid.map(kept => kept.when)
+    invariant are_noted_from(sieve.offsets, log, log.rows[..at], "indoor", saturation)
+    invariant every kept in valid { sieve.offsets.line(kept.when.has_offset) is not none }
 
-    invariant every kept in valid { offsets.line(kept.when.has_offset) is not none }
-
-    valid.push(
-      read_new_row(log, row, saturation, method, edit taken, edit line_at, edit offsets)
-    ) catch flaw {
+    {
+      indoors = sieve.observe(log, row, "indoor", saturation)
+      reading = Reading(indoors, log, row, saturation, method)
+      sieve.admit(log, row, reading.when)
+      valid.push(reading)
+    } catch flaw {
       left_off.push(flaw)
     }
   }
 
-  if method.weather is some(given) and find_mixed(offsets, given.offsets) is some(mixed) {
+  if method.weather is some(given) and find_mixed(sieve.offsets, given.offsets) is some(mixed) {
     fail mixed
   }
 
   outdoor_left_off = method.weather?.left_off
   Readings { valid, left_off, is_averaged: method.is_averaged, outdoor_left_off }
-}
-
-// Fails for a row that repeats one already used. `taken` notes each hour's first row, and `line_at`
-// the row at each second.
-fn read_new_row(
-  log: Sheet,
-  row: Row,
-  saturation: Table,
-  method: Method,
-  edit taken: Timeline,
-  edit line_at: Map<Int, Int>,
-  edit offsets: Offsets,
-) -> Reading {
-  indoors = Observation.read(log, row, "indoor", saturation)
-  offsets.note(indoors.when.has_offset, row.line)
-  reading = Reading(indoors, log, row, saturation, method)
-  if method.is_averaged and line_at.get(reading.when.second) is some(line) {
-    fail log.cell(row, "time").flaw("repeats the time of line {line}")
-  }
-
-  match taken.overlapping(reading.when.hour) {
-    none => taken.add(timeline.Entry { hour: reading.when.hour, line: row.line })
-    some(same) if method.is_averaged and same.hour == reading.when.hour => {}
-    some(other) => fail log.cell(row, "time").flaw("repeats the hour of line {other.line}")
-  }
-
-  if method.is_averaged { line_at[reading.when.second] = row.line }
-  reading
 }
 
 // Pairs what a row says about the room with the outdoor air at that time.

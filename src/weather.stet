@@ -1,8 +1,9 @@
 // Outdoor readings from a file of their own, and which of them goes with a moment indoors.
-import ./observation { Observation, has_kind, observation_in }
+import ./observation { Observation, are_noted_from, observation_in }
 import ./offsets { Offsets }
 import ./saturation { Table }
 import ./sheet { Flaw, Row, Sheet, lines_below_header }
+import ./sieve { Sieve }
 
 const columns: [Str] = ["time", "outdoor_c", "outdoor_rh"]
 const max_gap_seconds = 3600
@@ -36,13 +37,6 @@ spec fn are_read_from(valid: [Observation], log: Sheet, rows: [Row], saturation:
     }
 }
 
-// A kind of time is noted exactly when a good row has it.
-spec fn are_noted_from(offsets: Offsets, log: Sheet, rows: [Row], saturation: Table) -> Bool {
-  every has_offset in [true, false] {
-    (offsets.line(has_offset) is not none) == has_kind(log, rows, "outdoor", saturation, has_offset)
-  }
-}
-
 // Fails only for a bad header.
 pub fn Weather.read(file: [u8], saturation: Table) -> Weather {
   claim if succeeds { result.accounts_for(lines_below_header(file)) }
@@ -50,66 +44,37 @@ pub fn Weather.read(file: [u8], saturation: Table) -> Weather {
   claim if Sheet.read(file, columns) returns log {
     succeeds
       and are_read_from(result.valid, log, log.rows, saturation)
-      and are_noted_from(result.offsets, log, log.rows, saturation)
+      and are_noted_from(result.offsets, log, log.rows, "outdoor", saturation)
   }
 
-  sift(Sheet.read(file, columns), saturation)
-}
-
-fn sift(log: Sheet, saturation: Table) -> Weather {
-  claim result.accounts_for(log.rows.map(row => row.line))
-  claim result.is_possible(saturation)
-  claim are_read_from(result.valid, log, log.rows, saturation)
-  claim are_noted_from(result.offsets, log, log.rows, saturation)
-
-  var valid = List<Observation>(), left_off = List<Flaw>()
-  var line_at = Map<Int, Int>(), offsets = Offsets {}
+  log = Sheet.read(file, columns)
+  var valid = List<Observation>(), left_off = List<Flaw>(), sieve = Sieve(:one_per_second)
   for at, row in log.rows {
-    // Each row so far is valid or is listed.
+    // Each row so far is valid or is listed, and no good one was left off without cause.
     invariant is_permutation(
       valid.map(kept => kept.line) + left_off.map(flaw => flaw.line),
       log.rows[..at].map(done => done.line),
     )
 
-    // `line_at` has just the seconds that were kept, so none is kept twice.
-    invariant every kept in valid { line_at.has(kept.when.second) }
-    invariant every second, _ in line_at {
-      any kept in valid { kept.when.second == second }
-    }
-
+    invariant are_read_from(valid, log, log.rows[..at], saturation)
+    invariant every kept in valid { kept.sample.is_possible(saturation) }
     invariant valid.all_distinct(kept => kept.when.second)
 
-    // No good row so far was left off without cause.
-    invariant are_read_from(valid, log, log.rows[..at], saturation)
+    // The sieve has seen just these rows.
+    invariant sieve.used == valid.map(kept => kept.when)
+    invariant are_noted_from(sieve.offsets, log, log.rows[..at], "outdoor", saturation)
 
-    // `offsets` has just the kinds of time in the good rows so far.
-    invariant are_noted_from(offsets, log, log.rows[..at], saturation)
-
-    valid.push(read_new_row(log, row, saturation, edit line_at, edit offsets)) catch flaw {
+    {
+      outdoors = sieve.observe(log, row, "outdoor", saturation)
+      sieve.admit(log, row, outdoors.when)
+      valid.push(outdoors)
+    } catch flaw {
       left_off.push(flaw)
     }
   }
 
   valid.sort_by_int(kept => kept.when.second)
-  Weather { valid, left_off, offsets }
-}
-
-// The first valid row at each second is kept, and is noted in `line_at`.
-fn read_new_row(
-  log: Sheet,
-  row: Row,
-  saturation: Table,
-  edit line_at: Map<Int, Int>,
-  edit offsets: Offsets,
-) -> Observation {
-  observation = Observation.read(log, row, "outdoor", saturation)
-  offsets.note(observation.when.has_offset, row.line)
-  if line_at.get(observation.when.second) is some(line) {
-    fail log.cell(row, "time").flaw("repeats the time of line {line}")
-  }
-
-  line_at[observation.when.second] = row.line
-  observation
+  Weather { valid, left_off, offsets: sieve.offsets }
 }
 
 // It's within an hour, and every other valid one is further away, or as far away and later.
