@@ -110,7 +110,7 @@ pub fn Sheet.one_of(self, choices: [Str]) -> Text {
   name
 }
 
-pub type Cell { line: Int, column: Text, pub readonly text: Text }
+pub type Cell { line: Int, column: Str, pub readonly text: Str }
 
 pub fn Sheet.cell(self, row: Row, column: Str) -> Cell {
   cells = row.cells()
