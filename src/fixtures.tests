@@ -1,7 +1,8 @@
 // Values that the tests of several modules share.
 import ./air { Air, Temperature, Water }
 import ./damper { Damper }
-import ./readings { Method, Readings }
+import ./reading { Method }
+import ./readings { Readings }
 import ./saturation { Table }
 import ./survey { Survey }
 import ./weather { Weather }

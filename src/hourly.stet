@@ -1,5 +1,6 @@
 // Gathers a log's rows into hours, and takes an hour's means.
-import ./readings { Reading, Readings }
+import ./reading { Reading }
+import ./readings { Readings }
 import ./sample { Sample }
 import ./saturation { Table }
 

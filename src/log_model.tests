@@ -2,7 +2,7 @@
 import ./air { Degrees, Percent }
 import ./fixtures { survey_of, weather_of }
 import ./offsets { MixedOffsets, Place }
-import ./readings { Method }
+import ./reading { Method }
 import ./survey { Hour }
 
 table Offset | text: Str | seconds: Int {

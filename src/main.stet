@@ -6,7 +6,8 @@ import unicode
 import ./chart/page
 import ./damper { Damper }
 import ./offsets { MixedOffsets, Place }
-import ./readings { Method, Readings }
+import ./reading { Method }
+import ./readings { Readings }
 import ./report
 import ./saturation { Table }
 import ./setup

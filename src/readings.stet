@@ -1,51 +1,17 @@
 // Sorts the rows of a sensor log into possible readings and ones that are left off.
-import ./observation { Observation, are_noted_from, has_kind, observation_in }
+import ./observation { are_noted_from, has_kind }
 import ./offsets { MixedOffsets, find_mixed }
-import ./sample { Sample, read_sample }
+import ./reading { Method, Reading, reading_in }
 import ./saturation { Table }
 import ./sheet { Flaw, Row, Sheet, lines_below_header }
 import ./sieve { Sieve }
-import ./stamp { Stamp }
 import ./timeline { overlap }
-import ./weather { Weather }
-
-pub data Reading {
-  line: Int,
-  time: Text,  // as it was written
-  when: Stamp,
-  indoor: Sample,
-  outdoor: Sample,
-}
 
 pub data Readings {
   valid: List<Reading>,  // the rows that are used, which only share an hour if they're averaged
   left_off: List<Flaw>,
   is_averaged: Bool = false,
   outdoor_left_off: List<Flaw>? = none,  // none if there's no outdoor file
-}
-
-// How a log is to be read. If there's `weather`, the log's own outdoor columns are ignored.
-pub data Method { is_averaged: Bool = false, weather: Weather? = none }
-
-spec fn Method.is_possible(self, saturation: Table) -> Bool {
-  if @weather is some(given) { given.is_possible(saturation) } else { true }
-}
-
-pub spec fn Reading.is_possible(self, saturation: Table) -> Bool {
-  @indoor.is_possible(saturation) and @outdoor.is_possible(saturation)
-}
-
-pub spec fn Reading.has_nearest(self, given: Weather) -> Bool {
-  any chosen in given.valid {
-    chosen.sample == @outdoor and given.is_nearest(chosen, @when.second)
-  }
-}
-
-const indoor_columns: [Str] = ["time", "indoor_c", "indoor_rh"]
-const all_columns: [Str] = ["time", "indoor_c", "indoor_rh", "outdoor_c", "outdoor_rh"]
-
-fn Method.columns(self) -> [Str] {
-  if @weather is none { all_columns } else { indoor_columns }
 }
 
 pub spec fn Readings.follows(self, method: Method) -> Bool {
@@ -101,11 +67,6 @@ spec fn are_read_from(
         any kept in readings { clash(kept, good, method.is_averaged) }
       }
     }
-}
-
-spec fn reading_in(log: Sheet, row: Row, saturation: Table, method: Method) -> Reading? {
-  indoors = try observation_in(log, row, "indoor", saturation)
-  Reading(indoors, log, row, saturation, method) catch _ { return none }
 }
 
 spec fn mixes_offsets(log: Sheet, saturation: Table, method: Method) -> Bool {
@@ -171,27 +132,4 @@ pub fn Readings.read(file: [u8], saturation: Table, method: Method = Method {}) 
 
   outdoor_left_off = method.weather?.left_off
   Readings { valid, left_off, is_averaged: method.is_averaged, outdoor_left_off }
-}
-
-// Pairs what a row says about the room with the outdoor air at that time.
-fn Reading.new(
-  indoors: Observation,
-  log: Sheet,
-  row: Row,
-  saturation: Table,
-  method: Method,
-) -> Reading {
-  claim if succeeds and method.is_possible(saturation) { result.outdoor.is_possible(saturation) }
-  claim if succeeds and method.weather is some(given) { result.has_nearest(given) }
-  claim if succeeds { result.line == row.line }
-  claim if fails Flaw(flaw) { flaw.line == row.line }
-
-  time = log.cell(row, "time")
-  outdoor = match method.weather {
-    none => read_sample(log, row, "outdoor", saturation)
-    some(given) => given.nearest(indoors.when.second)?.sample
-      else fail time.flaw("has no outdoor reading within an hour")
-  }
-
-  Reading { line: row.line, time: time.text, when: indoors.when, indoor: indoors.sample, outdoor }
 }

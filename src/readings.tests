@@ -1,4 +1,6 @@
 import ./fixtures { averaged, log_of, point, sea_level }
+import ./sample { Sample }
+import ./stamp { Stamp }
 
 fn flaws(rows: [Text], method: Method = Method {}) -> List<Text> {
   Readings.read(log_of(rows), sea_level(), method).left_off.map(flaw => "{flaw}")

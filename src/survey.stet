@@ -1,7 +1,8 @@
 // All that's known about a room. The report and the chart both show this, and decide nothing.
 import ./damper { Damper }
 import ./hourly
-import ./readings { Reading, Readings }
+import ./reading { Reading }
+import ./readings { Readings }
 import ./remedy { Advice, Remedy, advise }
 import ./saturation { Table }
 import ./sheet { Flaw }

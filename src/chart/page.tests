@@ -1,6 +1,6 @@
 import ../damper { Damper }
 import ../fixtures { averaged, mixed_day, survey_of, weather_of }
-import ../readings { Method }
+import ../reading { Method }
 import ./svg_reader { Element, Svg }
 
 // What's in the group with this id.
