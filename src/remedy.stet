@@ -20,26 +20,30 @@ pub table Remedy    | label: Str           | warms: Int | wets: Int {
   cool_and_humidify | "Cool and humidify"  | -1         | 1
 }
 
-// `outcome` is the room's air once the remedy has been applied.
-pub data Advice { remedy: Remedy, outcome: Mix }
+pub data Advice {
+  remedy: Remedy,
+  outcome: Mix,   // the room's air once the remedy has been applied
+  amount: Text?,  // the least that's needed, such as "+1.50 °C", or none for comfortable air
+}
 
 pub fn advise(zone: Zone, indoor: Air, outdoor: Air, damper: Damper? = none) -> Advice {
   claim result.is_sound(zone, indoor, outdoor)
   claim result.remedy.is_simplest(zone, indoor, outdoor, damper)
   claim result.suits(damper, zone)
+  claim if result.remedy == :airing and damper is not none {
+    result.amount == "{result.outcome.part}% outdoor air"
+  }
 
   if zone.contains(indoor) {
-    return Advice { remedy: :comfortable, outcome: Mix.unmixed(indoor) }
+    return Advice { remedy: :comfortable, outcome: Mix.unmixed(indoor), amount: none }
   }
 
-  if least_airing(zone, indoor, outdoor, damper) is some(outcome) {
-    return Advice { remedy: :airing, outcome }
-  }
+  if least_airing(zone, indoor, outdoor, damper) is some(advice) { return advice }
 
   outcome = smallest_single_change(zone, indoor) else nearest_corner(zone, indoor)
   warms = (outcome.to.temperature - indoor.temperature).units.sign()
   wets = (outcome.to.water - indoor.water).units.sign()
-  Advice { remedy: remedy_that(warms, wets), outcome }
+  Advice { remedy: remedy_that(warms, wets), outcome, amount: rounded_change(outcome).worded(zone) }
 }
 
 // Only comfortable air is left alone. Other air ends up in the zone by the means that's named.
@@ -125,9 +129,17 @@ table remedy_that(warms: Int, wets: Int) -> Remedy {
   _ | _ => :cool_and_dry
 }
 
-fn least_airing(zone: Zone, indoor: Air, outdoor: Air, damper: Damper?) -> Mix? {
+fn least_airing(zone: Zone, indoor: Air, outdoor: Air, damper: Damper?) -> Advice? {
+  // This comes first even with a damper. If no mix at all is in the zone, it
+  // saves trying up to a hundred settings.
   exact = try zone.entry(indoor, outdoor)
-  if damper is some(fitted) { fitted.least_mix(zone, indoor, outdoor) } else { exact }
+  match damper {
+    none => Advice { remedy: :airing, outcome: exact, amount: rounded_share(exact).worded(zone) }
+    some(fitted) => {
+      setting = try fitted.least_mix(zone, indoor, outdoor)
+      Advice { remedy: :airing, outcome: setting, amount: "{setting.part}% outdoor air" }
+    }
+  }
 }
 
 // Tries heating, cooling, drying and humidifying, each alone.
@@ -167,20 +179,13 @@ fn effort(zone: Zone, mix: Mix) -> F64 {
   degrees.abs() / width + grams.abs() / height
 }
 
-// The least that's needed to reach the zone, such as "+1.50 °C", or none for comfortable air.
-// A way that only grazes the zone can be out again by the next digit, and then this says "almost".
-pub fn Advice.amount(self, zone: Zone, damper: Damper? = none) -> Text? {
-  if @remedy == :comfortable { return none }
-
-  // A damper's mix is in whole percent already.
-  if @remedy == :airing and damper is not none { return "{@outcome.part}% outdoor air" }
-
-  amount = if @remedy == :airing { rounded_share(@outcome) } else { rounded_change(@outcome) }
-  if zone.contains_mix(amount.outcome) { amount.text } else { "almost {amount.text}" }
-}
-
 // An amount that's rounded away from zero, and where just that much takes the room's air.
 data Rounded { text: Text, outcome: Mix }
+
+// A way that only grazes the zone can be out again by the next digit, and then this says "almost".
+fn Rounded.worded(self, zone: Zone) -> Text {
+  if zone.contains_mix(@outcome) { @text } else { "almost {@text}" }
+}
 
 fn rounded_share(exact: Mix) -> Rounded {
   per_mille = (exact.part * 1000).ceil_div(exact.whole)

@@ -4,7 +4,7 @@ import ./fixtures { notched_zone, point, usual_zone }
 
 fn summary(zone: Zone, indoor: Air, outdoor: Air, damper: Damper? = none) -> Text {
   advice = advise(zone, indoor, outdoor, damper)
-  "{advice.remedy.label}: {advice.amount(zone, damper) else "nothing"}"
+  "{advice.remedy.label}: {advice.amount else "nothing"}"
 }
 
 // The outdoor air is the same as the room's, so it's of no use.

@@ -137,8 +137,8 @@ fn shows(text: Str, number: F64, unit: Str) -> Bool {
   shown * number > 0.0 and 0.0 <= shown.abs() - number.abs() + float_error < digit
 }
 
-fn Answer.matches(self, advice: Advice, zone: Zone) -> Bool {
-  amount = advice.amount(zone) else return advice.remedy == @remedy and @amounts.is_empty()
+fn Answer.matches(self, advice: Advice) -> Bool {
+  amount = advice.amount else return advice.remedy == @remedy and @amounts.is_empty()
   parts = amount.split_text(" and ").list()
   advice.remedy == @remedy
     and parts.size == @amounts.size
@@ -175,7 +175,7 @@ test "the remedy is the simplest and smallest, and its amount is the least that 
   for _ in 0..10 {
     (indoor, outdoor) = (random_spot(edit rng), random_spot(edit rng))
     advice = advise(zone, indoor.air(), outdoor.air())
-    expect best_answers(outline, indoor, outdoor).any(answer => answer.matches(advice, zone))
+    expect best_answers(outline, indoor, outdoor).any(answer => answer.matches(advice))
   }
 }
 
@@ -193,7 +193,7 @@ test "machines alone do the least from every spot around a wide, a tall and a no
     for y in 0..=last {
       spot = Spot { x, y }
       advice = advise(zone, spot.air(), spot.air())
-      expect best_answers(outline, spot, spot).any(answer => answer.matches(advice, zone))
+      expect best_answers(outline, spot, spot).any(answer => answer.matches(advice))
     }
   }
 }
@@ -224,7 +224,7 @@ test "doing just what an amount says ends in the zone, exactly when it doesn't s
   zone = Zone(outline.map(corner => corner.air()))
   for _ in 0..50 {
     (indoor, outdoor) = (random_spot(edit rng), random_spot(edit rng))
-    amount = advise(zone, indoor.air(), outdoor.air()).amount(zone) else ""
+    amount = advise(zone, indoor.air(), outdoor.air()).amount else ""
     expect ends_inside(outline, indoor, outdoor, amount) != amount.starts_with("almost ")
   }
 }
@@ -255,10 +255,10 @@ test "a damper is set to the first setting that works, or else machines do the l
     damper = Damper { step: 1 + rng.below(100) }
     advice = advise(zone, indoor.air(), outdoor.air(), damper)
     if setting_for(outline, indoor, outdoor, damper.step) is some(amount) {
-      expect advice.remedy == :airing and advice.amount(zone, damper) == amount
+      expect advice.remedy == :airing and advice.amount == amount
     } else {
-      expect best_answers(outline, indoor, indoor).any(answer => answer.matches(advice, zone))
-      expect advice.amount(zone, damper) == advice.amount(zone)
+      expect best_answers(outline, indoor, indoor).any(answer => answer.matches(advice))
+      expect advice == advise(zone, indoor.air(), indoor.air())
     }
   }
 }

@@ -13,7 +13,6 @@ pub data Hour {
   rows: ProofOnly<List<Reading>>,
   reading: Reading,  // the rows' means
   advice: Advice,
-  amount: Text?,
   walls: List<Wall>,  // one for each row, since the means could hide or invent condensation
 }
 
@@ -39,7 +38,7 @@ pub type Survey {
   // With a damper, the share that's written is the very one that's in the zone.
   claim every hour in @hours {
     if hour.advice.remedy == :airing and @damper is not none {
-      hour.amount == "{hour.advice.outcome.part}% outdoor air"
+      hour.advice.amount == "{hour.advice.outcome.part}% outdoor air"
     }
   }
   claim every hour in @hours {
@@ -85,7 +84,8 @@ pub fn Survey.new(
     every row in rows { row.is_possible(saturation) }
   }
 
-  hours = groups.map(rows => Hour(rows, saturation, zone, wall_factor, damper))
+  // With `groups.map` here, the prover fails on `map`'s own claims.
+  hours = List.filled_by(groups.size, i => Hour(groups[i], saturation, zone, wall_factor, damper))
   Survey {
     saturation,
     zone,
@@ -123,7 +123,7 @@ fn Hour.new(
   advice = advise(zone, reading.indoor.air, reading.outdoor.air, damper)
   walls =
     rows.map(row => Wall.between(row.indoor.air, row.outdoor.air.temperature, factor, saturation))
-  Hour { rows: proof_only(rows), reading, advice, amount: advice.amount(zone, damper), walls }
+  Hour { rows: proof_only(rows), reading, advice, walls }
 }
 
 pub fn Hour.is_at_risk(self) -> Bool {
@@ -166,7 +166,7 @@ pub Hour is Shown {
     row_count = if @walls.size > 1 { " ({@walls.size} rows)" } else { "" }
     var text = "{@reading.time}{row_count}: {@reading.indoor} indoors, {@reading.outdoor} outdoors."
     text += " {@advice.remedy.label}"
-    if @amount is some(amount) { text += ": {amount}" }
+    if @advice.amount is some(amount) { text += ": {amount}" }
 
     wet = @walls.filter(wall => wall.is_wet)
     if wet.min_by(wall => wall.surface) is some(coldest) {
