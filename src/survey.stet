@@ -11,6 +11,7 @@ import ./zone { Zone }
 
 pub data Hour {
   rows: ProofOnly<List<Reading>>,
+  row_count: Int,
   reading: Reading,  // the rows' means
   advice: Advice,
   walls: List<Wall>,  // one for each row, since the means could hide or invent condensation
@@ -44,6 +45,7 @@ pub type Survey {
   claim every hour in @hours {
     hourly.is_mean_of(hour.reading, hour.rows) and hour.reading.is_possible(@saturation)
   }
+  claim every hour in @hours { hour.row_count == hour.rows.size }
   claim every hour in @hours { hour.has_its_rows_walls(@wall_factor, @saturation) }
 
 spec fn Hour.has_its_rows_walls(self, factor: Factor, saturation: Table) -> Bool {
@@ -123,7 +125,7 @@ fn Hour.new(
   advice = advise(zone, reading.indoor.air, reading.outdoor.air, damper)
   walls =
     rows.map(row => Wall.between(row.indoor.air, row.outdoor.air.temperature, factor, saturation))
-  Hour { rows: proof_only(rows), reading, advice, walls }
+  Hour { rows: proof_only(rows), row_count: rows.size, reading, advice, walls }
 }
 
 pub fn Hour.is_at_risk(self) -> Bool {
@@ -159,19 +161,19 @@ pub fn percentages(tallies: [Tally]) -> List<Share> {
 
 pub fn Survey.wet_wall_hours(self) -> Int { @hours.count(hour => hour.is_at_risk()) }
 
-pub fn Survey.rows_used(self) -> Int { @hours.sum(hour => hour.walls.size) }
+pub fn Survey.rows_used(self) -> Int { @hours.sum(hour => hour.row_count) }
 
 pub Hour is Shown {
   fn text(self) -> Text {
-    row_count = if @walls.size > 1 { " ({@walls.size} rows)" } else { "" }
-    var text = "{@reading.time}{row_count}: {@reading.indoor} indoors, {@reading.outdoor} outdoors."
+    how_many = if @row_count > 1 { " ({@row_count} rows)" } else { "" }
+    var text = "{@reading.time}{how_many}: {@reading.indoor} indoors, {@reading.outdoor} outdoors."
     text += " {@advice.remedy.label}"
     if @advice.amount is some(amount) { text += ": {amount}" }
 
     wet = @walls.filter(wall => wall.is_wet)
     if wet.min_by(wall => wall.surface) is some(coldest) {
       text += ". Condensation risk on a wall at {coldest.surface} °C"
-      if @walls.size > 1 { text += " in {wet.size} of {@walls.size} rows" }
+      if @row_count > 1 { text += " in {wet.size} of {@row_count} rows" }
     }
 
     text + "."
