@@ -1,7 +1,6 @@
 // One sensor's temperature and humidity, and where they are on the chart.
 import ./air { Air, Humidity }
 import ./saturation { Table }
-import ./setup { covered_temperature }
 import ./sheet { Row, Sheet }
 
 // No real air is at 0%, but a logger may write that when its sensor drops out.
@@ -26,7 +25,7 @@ pub spec fn Sample.is_possible(self, saturation: Table) -> Bool {
 pub fn read_sample(log: Sheet, row: Row, place: Str, saturation: Table) -> Sample {
   claim if succeeds { result.is_possible(saturation) }
 
-  temperature = covered_temperature(log.cell(row, "{place}_c"), saturation)
+  temperature = log.cell(row, "{place}_c").covered_temperature(saturation)
   cell = log.cell(row, "{place}_rh")
   humidity = MeasuredHumidity.of(cell.humidity()) else fail cell.flaw("looks like a sensor dropout")
   Sample { air: saturation.air_at(temperature, humidity), humidity }

@@ -3,7 +3,7 @@
 import ./air { Air, Temperature }
 import ./geometry { Segment }
 import ./saturation { Table }
-import ./sheet { Cell, Sheet }
+import ./sheet { Sheet }
 import ./zone { Zone }
 
 pub fn read_table(file: [u8]) -> Table {
@@ -12,18 +12,6 @@ pub fn read_table(file: [u8]) -> Table {
     temperature: csv.cell(row, "temp_c").temperature(),
     water: csv.cell(row, "g_per_kg").water(),
   }))
-}
-
-// The curve is too steep to guess at beyond the table's ends.
-pub fn covered_temperature(cell: Cell, saturation: Table) -> Temperature {
-  claim if succeeds { saturation.covers(result) }
-
-  temperature = cell.temperature()
-  if not saturation.covers(temperature) {
-    fail cell.flaw("is outside the table ({saturation.coldest()} to {saturation.warmest()} °C)")
-  }
-
-  temperature
 }
 
 // Such a zone is refused, since it would let fog pass for a comfortable mix.
@@ -39,7 +27,7 @@ pub fn read_zone(file: [u8], saturation: Table) -> Zone {
   csv = Sheet.read(file, ["temp_c"])
   is_relative = csv.one_of(["rh", "g_per_kg"]) == "rh"
   comfort = Zone(csv.rows.map(row => {
-    temperature = covered_temperature(csv.cell(row, "temp_c"), saturation)
+    temperature = csv.cell(row, "temp_c").covered_temperature(saturation)
     if is_relative {
       return saturation.air_at(temperature, csv.cell(row, "rh").humidity())
     }

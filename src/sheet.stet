@@ -2,6 +2,7 @@
 import csv
 import printf
 import ./air { Degrees, Grams, Humidity, Percent, Temperature, Water }
+import ./saturation { Table }
 
 const max_quoted_bytes = 40
 
@@ -143,6 +144,18 @@ fn Cell.decimal<D: Decimal>(self) -> D? {
 pub fn Cell.temperature(self) -> Temperature {
   if @decimal<Degrees>() is some(value) and Temperature.of(value) is some(valid) { return valid }
   fail @flaw("isn't between absolute zero and 1,000 °C")
+}
+
+// The curve is too steep to guess at beyond the table's ends.
+pub fn Cell.covered_temperature(self, saturation: Table) -> Temperature {
+  claim if succeeds { saturation.covers(result) }
+
+  temperature = @temperature()
+  if not saturation.covers(temperature) {
+    fail @flaw("is outside the table ({saturation.coldest()} to {saturation.warmest()} °C)")
+  }
+
+  temperature
 }
 
 pub fn Cell.humidity(self) -> Humidity {
