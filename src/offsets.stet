@@ -1,5 +1,6 @@
-// Whether times have offsets. One that has none is on an unknown clock, so it can't be compared
-// with one that has.
+// Whether times have offsets, which only matters with --outdoor. A time that has none is on an
+// unknown clock, so beside one that has, it could take the wrong hour's weather. Such a run is
+// refused. Without --outdoor, a log may have both kinds (stamp.stet).
 
 // The line of a file's first row of each kind, among those whose own cells are valid.
 pub data Offsets { with_offset: Int? = none, without: Int? = none }

@@ -22,7 +22,7 @@ pub spec fn Readings.follows(self, method: Method) -> Bool {
   }
 }
 
-// A time with an offset and one without can't be compared, so they never decide a row's weather.
+// A row's weather is never chosen by comparing a time that has an offset with one that has none.
 spec fn Readings.has_one_kind_of_time(self, method: Method) -> Bool {
   if method.weather is some(given) {
     every reading in @valid {

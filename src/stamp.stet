@@ -2,8 +2,10 @@
 import time
 import ./sheet { Cell }
 
-// Times are in seconds since 1970, and one that has no offset is counted as if it were UTC. `hour`
-// is when the hour on the logger's clock began.
+// Times are in seconds since 1970, and `hour` is when the hour on the logger's clock began.
+//
+// A time with no offset is counted as if it were UTC. Without --outdoor, that's how it's compared
+// with the log's times that have one. With --outdoor, the two kinds may not meet (offsets.stet).
 pub data Stamp { second: Int, hour: Int, has_offset: Bool }
 
 pub fn read_stamp(cell: Cell) -> Stamp {
