@@ -16,8 +16,8 @@ const finest = 2 * last * last
 // Far less than the gap between any two of those fractions.
 const float_error = 1e-9
 
-type Step = Int where 0 <= it <= last
-data Spot { x: Step, y: Step }
+type Coordinate = Int where 0 <= it <= last
+data Spot { x: Coordinate, y: Coordinate }
 
 fn Spot.air(self) -> Air { Air { temperature: Temperature(@x), water: Water(@y) } }
 
@@ -100,8 +100,8 @@ fn all_changes(outline: [Spot], from: Spot) -> List<Change> {
   changes
 }
 
-fn extent(steps: [Step]) -> F64 {
-  sorted = steps.sorted()
+fn extent(coordinates: [Coordinate]) -> F64 {
+  sorted = coordinates.sorted()
   F64(sorted[sorted.size - 1] - sorted[0])
 }
 
@@ -145,6 +145,8 @@ fn Answer.matches(self, advice: Advice) -> Bool {
     and every i, part in parts { shows(part, @amounts[i].0, @amounts[i].1) }
 }
 
+fn zone_of(outline: [Spot]) -> Zone { Zone(outline.map(corner => corner.air())) }
+
 // Keeps each corner that leaves the outline valid, since few random lists are polygons as they are.
 fn outline_from(candidates: [Spot]) -> List<Spot> {
   var outline = List<Spot>()
@@ -152,26 +154,30 @@ fn outline_from(candidates: [Spot]) -> List<Spot> {
     if outline.has(spot) { continue }
     outline.push(spot)
     if outline.size >= 3 {
-      _ = Zone(outline.map(corner => corner.air())) catch _ { _ = outline.pop() }
+      _ = zone_of(outline) catch _ { _ = outline.pop() }
     }
   }
 
   outline
 }
 
+// Spots are drawn evenly from a seed. Generated ones repeat so often that they make few polygons.
 fn random_spot(edit rng: random.Rng) -> Spot {
   Spot { x: rng.below(last + 1), y: rng.below(last + 1) }
 }
 
-// Spots are drawn evenly from a seed. Generated ones repeat so often that they make few polygons.
+// An outline and its zone, or none if too few corners were kept.
+fn random_zone(edit rng: random.Rng) -> (List<Spot>, Zone)? {
+  outline = outline_from(List.filled_by(3 + rng.below(15), _ => random_spot(edit rng)))
+  if outline.size < 3 { return none }
+  (outline, zone_of(outline))
+}
+
 test "the remedy is the simplest and smallest, and its amount is the least that would do" (
   seed: u32,
 ) {
   var rng = random.new(seed)
-  outline = outline_from(List.filled_by(3 + rng.below(15), _ => random_spot(edit rng)))
-  if outline.size < 3 { return }
-
-  zone = Zone(outline.map(corner => corner.air()))
+  (outline, zone) = random_zone(edit rng) else return
   for _ in 0..10 {
     (indoor, outdoor) = (random_spot(edit rng), random_spot(edit rng))
     advice = advise(zone, indoor.air(), outdoor.air())
@@ -181,14 +187,14 @@ test "the remedy is the simplest and smallest, and its amount is the least that 
 
 // Random outdoor air often settles an hour by airing. Here it never can.
 test "machines alone do the least from every spot around a wide, a tall and a notched zone" {
-  corners: List<(Step, Step)> = each(
+  corners: List<(Coordinate, Coordinate)> = each(
     [(0, 2), (4, 1), (5, 3)],
     [(2, 0), (3, 5), (1, 4)],
     [(1, 2), (3, 1), (4, 3), (2, 4)],
     [(0, 1), (5, 1), (5, 4), (3, 2), (1, 4)],
   )
   outline = corners.map(((x, y)) => Spot { x, y })
-  zone = Zone(outline.map(corner => corner.air()))
+  zone = zone_of(outline)
   for x in 0..=last {
     for y in 0..=last {
       spot = Spot { x, y }
@@ -218,10 +224,7 @@ test "doing just what an amount says ends in the zone, exactly when it doesn't s
   seed: u32,
 ) {
   var rng = random.new(seed)
-  outline = outline_from(List.filled_by(3 + rng.below(15), _ => random_spot(edit rng)))
-  if outline.size < 3 { return }
-
-  zone = Zone(outline.map(corner => corner.air()))
+  (outline, zone) = random_zone(edit rng) else return
   for _ in 0..50 {
     (indoor, outdoor) = (random_spot(edit rng), random_spot(edit rng))
     amount = advise(zone, indoor.air(), outdoor.air()).amount else ""
@@ -246,10 +249,7 @@ fn setting_for(outline: [Spot], indoor: Spot, outdoor: Spot, step: Int) -> Text?
 
 test "a damper is set to the first setting that works, or else machines do the least" (seed: u32) {
   var rng = random.new(seed)
-  outline = outline_from(List.filled_by(3 + rng.below(15), _ => random_spot(edit rng)))
-  if outline.size < 3 { return }
-
-  zone = Zone(outline.map(corner => corner.air()))
+  (outline, zone) = random_zone(edit rng) else return
   for _ in 0..10 {
     (indoor, outdoor) = (random_spot(edit rng), random_spot(edit rng))
     damper = Damper { step: 1 + rng.below(100) }
