@@ -34,6 +34,12 @@ type Title = Text where unicode.grapheme_count(it) <= 200, "can't be over 200 ch
 
 Options is cli.Cli { readings as "READINGS", out as "-o --out" }
 
+fn Options.inputs(self) -> List<cli.File> {
+  var files: List<cli.File> = [@readings, @saturation, @comfort]
+  if @outdoor is some(file) { files.push(file) }
+  files
+}
+
 // The chart is only saved to a file that's been found to be none of the inputs.
 claim never uses files except [files.read, io.save_or_print]
 
@@ -124,18 +130,18 @@ fn read_survey(options: Options) -> Survey {
   Survey(log, saturation, zone, options.wall_factor, fitted)
 }
 
-fn refuse_to_overwrite(input: cli.File, out: cli.File) {
-  if io.is_same_file(input.path(), out.path()) {
-    fail bad_input(input, "the chart would overwrite this input")
-  }
-}
-
 fn save_chart(options: Options, svg: Str) {
-  for input in [options.readings, options.saturation, options.comfort] {
-    refuse_to_overwrite(input, options.out)
+  inputs = options.inputs()
+  for at, input in inputs {
+    invariant every done in inputs[..at] {
+      io.is_same_file(done.path(), options.out.path()) returned false
+    }
+
+    if io.is_same_file(input.path(), options.out.path()) {
+      fail bad_input(input, "the chart would overwrite this input")
+    }
   }
 
-  if options.outdoor is some(input) { refuse_to_overwrite(input, options.out) }
   io.save_or_print(options.out.path(), add => add(svg))
 }
 
