@@ -2,8 +2,7 @@
 # Runs the built program, $PROGRAM, on a year that's logged every minute in both files.
 set -eu
 
-printf 'temp_c,g_per_kg\n-20,0.64\n0,3.79\n10,7.66\n20,14.76\n30,27.33\n40,49.14\n' > table.csv
-printf 'temp_c,rh\n20,30\n26,30\n26,60\n20,60\n' > zone.csv
+. "$(dirname "$0")/helpers"
 
 # Each morning has one steamy minute, which its hour's means would hide. Minutes are the outer loop,
 # so neither file is in order, and an hour's rows are far apart.
