@@ -1,6 +1,5 @@
-// The words around the plot: the counts and the key beside it, and the rows left off below it.
+// The counts and the key, beside the plot.
 import markup { Html }
-import ../sheet { Flaw }
 import ../survey { Survey, percentages }
 import ./frame { Pixel }
 import ./marks
@@ -16,10 +15,6 @@ const counts_top = 110
 const count_height = 35
 const key_top = 552
 const key_height = 26
-const flaw_height = 18
-
-// The printed report lists every row that was left off. The picture has room for this many.
-const max_flaws = 10
 
 pub fn draw(room: Survey) -> Html {
   "<g id='counts'>{counts(room)}</g>\n<g id='key'>{key(room)}</g>{damper_name(room)}"
@@ -35,7 +30,7 @@ fn counts(room: Survey) -> List<Html> {
   tallies = room.tallies()
   shares = percentages(tallies)
   var y = counts_top
-  var rows: List<Html> = [heading(left, y, "Hours, by simplest remedy")]
+  var rows: List<Html> = [caption(left, y, "Hours, by simplest remedy")]
   for i, tally in tallies {
     y += count_height
     ink = if tally.hours == 0 { "#8793a0" } else { "#1f2933" }
@@ -95,35 +90,7 @@ fn beside(baseline: Int, dx: F64 = 0.0, dy: F64 = 0.0) -> Pixel {
   Pixel { x: F64(left + 8) + dx, y: F64(baseline - 4) + dy }
 }
 
-fn heading(x: Int, y: Int, text: Str) -> Html {
+// The bold line above a list.
+pub fn caption(x: Int, y: Int, text: Str) -> Html {
   "<text x='{x}' y='{y}' font-size='15' font-weight='bold'>{text}</text>\n"
-}
-
-// Returns the lists, and the height that they add to the page.
-pub fn left_off(room: Survey, top: Int) -> (Html, Int) {
-  (own, height) = flaw_list(room.left_off, "left-off", "row", top)
-  flaws = room.outdoor_left_off else return (own, height)
-  (outdoor, outdoor_height) = flaw_list(flaws, "outdoor-left-off", "outdoor row", top + height)
-  ("{own}{outdoor}", height + outdoor_height)
-}
-
-fn flaw_list(flaws: [Flaw], id: Str, noun: Str, top: Int) -> (Html, Int) {
-  count = flaws.size
-  if count == 0 { return ("", 0) }
-
-  var lines = flaws.first_items(max_flaws).map(flaw => "{flaw}")
-  if count > max_flaws {
-    lines.push("and {(count - max_flaws).with_commas()} more, in the printed report")
-  }
-
-  var y = top + flaw_height
-  var rows: List<Html> = [
-    heading(frame.left, y - 4, "{count.with_noun(noun, "{noun}s")} left off the chart"),
-  ]
-  for line in lines {
-    y += flaw_height
-    rows.push("<text x='{frame.left}' y='{y}' fill='#52606d'>{line}</text>\n")
-  }
-
-  ("<g id='{id}'>{rows}</g>", y + 2 * flaw_height - top)
 }

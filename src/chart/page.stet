@@ -3,6 +3,7 @@ import markup { Html }
 import ../survey { Survey }
 import ./frame { Frame, left }
 import ./heading
+import ./left_off
 import ./legend
 import ./marks
 import ./paper
@@ -17,7 +18,7 @@ pub fn draw(room: Survey, title: Str) -> Text {
   }
 
   plot = Frame.around(points, room.saturation)
-  (left_off, list_height) = legend.left_off(room, chart_height)
+  (lists, list_height) = left_off.draw(room, chart_height)
   (title_lines, drop) = heading.draw(title)
   height = drop + chart_height + list_height
   mark_meaning = if room.is_averaged { "an hourly mean" } else { "an hour" }
@@ -27,7 +28,7 @@ pub fn draw(room: Survey, title: Str) -> Text {
     {paper.draw(plot, room.saturation)}
     {marks.draw(plot, room)}
     {legend.draw(room)}
-    {left_off}
+    {lists}
     """
   if drop > 0 { body = "<g transform='translate(0 {drop})'>{body}</g>" }
 
