@@ -2,12 +2,7 @@
 import ../air { Air }
 import ../saturation { Table }
 import ../zone { Bounds }
-
-// The plot's edges, in pixels.
-pub const left = 40
-pub const right = 840
-pub const top = 100
-pub const bottom = 690
+import ./layout { plot_bottom, plot_left, plot_right, plot_top }
 
 const max_steps = 12.0
 
@@ -52,11 +47,11 @@ pub fn Frame.around(points: [Air], saturation: Table) -> Frame {
 }
 
 pub fn Frame.x(self, degrees: F64) -> F64 {
-  to_tenths(F64(left) + @degrees.fraction(degrees) * F64(right - left))
+  to_tenths(F64(plot_left) + @degrees.fraction(degrees) * F64(plot_right - plot_left))
 }
 
 pub fn Frame.y(self, grams: F64) -> F64 {
-  to_tenths(F64(bottom) - @grams.fraction(grams) * F64(bottom - top))
+  to_tenths(F64(plot_bottom) - @grams.fraction(grams) * F64(plot_bottom - plot_top))
 }
 
 pub fn Frame.place(self, point: Air) -> Pixel {

@@ -1,13 +1,11 @@
 // The chart's title. SVG doesn't wrap text, so a long one is broken into lines here.
 import markup { Html }
 import unicode
-import ./frame { left }
+import ./layout { margin, title_baseline, title_width }
 
-// In pixels. A line leaves the same margin at both sides of the page.
+// In pixels.
 const font_size = 24.0
-const first_baseline = 48
 const line_height = 30
-const max_width = 1160.0
 
 // Returns the title, and the height that its lines after the first add to the page.
 pub fn draw(title: Str) -> (Html, Int) {
@@ -15,7 +13,7 @@ pub fn draw(title: Str) -> (Html, Int) {
   loop {
     (line, drop) = (first_line(rest), lines.size * line_height)
     lines.push(
-      "<text x=\"{left}\" y=\"{first_baseline + drop}\" font-size=\"{font_size}\" font-weight=\"bold\">{line}</text>"
+      "<text x=\"{margin}\" y=\"{title_baseline + drop}\" font-size=\"{font_size}\" font-weight=\"bold\">{line}</text>"
     )
     rest = rest[line.size..]
     if rest.is_empty() { return (Html.join(lines), drop) }
@@ -29,7 +27,7 @@ fn first_line(text: Str) -> Str {
     width += font_size * unicode.nfd(letter).char_list().sum(em_width)
     if letter == " " {
       last_break = end + 1
-    } else if width > max_width and end > 0 {
+    } else if width > F64(title_width) and end > 0 {
       return text[..(last_break else end)]
     }
 

@@ -2,7 +2,7 @@
 import markup { Html }
 import ../sheet { Flaw }
 import ../survey { Survey }
-import ./frame
+import ./layout { margin }
 import ./legend { caption }
 
 const flaw_height = 18  // in pixels
@@ -29,11 +29,11 @@ fn flaw_list(flaws: [Flaw], id: Str, noun: Str, top: Int) -> (Html, Int) {
 
   var y = top + flaw_height
   var rows: List<Html> = [
-    caption(frame.left, y - 4, "{count.with_noun(noun, "{noun}s")} left off the chart"),
+    caption(margin, y - 4, "{count.with_noun(noun, "{noun}s")} left off the chart"),
   ]
   for line in lines {
     y += flaw_height
-    rows.push("<text x='{frame.left}' y='{y}' fill='#52606d'>{line}</text>\n")
+    rows.push("<text x='{margin}' y='{y}' fill='#52606d'>{line}</text>\n")
   }
 
   ("<g id='{id}'>{rows}</g>", y + 2 * flaw_height - top)

@@ -2,18 +2,14 @@
 import markup { Html }
 import ../survey { Survey, percentages }
 import ./frame { Pixel }
+import ./layout { counts_top, key_top, legend_left, legend_right, subtitle_baseline }
 import ./marks
 import ./paper
 
 // The legend's columns and rows, in pixels.
-const left = 930
-const label_x = 954
-const count_x = 1146
-const right = 1204
-const damper_y = 72
-const counts_top = 110
+const label_x = legend_left + 24
+const count_x = legend_right - 58
 const count_height = 35
-const key_top = 552
 const key_height = 26
 
 pub fn draw(room: Survey) -> Html {
@@ -23,24 +19,24 @@ pub fn draw(room: Survey) -> Html {
 // This goes above the counts, since they depend on it.
 fn damper_name(room: Survey) -> Html {
   damper = room.damper else return ""
-  "<text x='{left}' y='{damper_y}' font-size='14'>Damper in steps of {damper.step}%</text>"
+  "<text x='{legend_left}' y='{subtitle_baseline}' font-size='14'>Damper in steps of {damper.step}%</text>"
 }
 
 fn counts(room: Survey) -> List<Html> {
   tallies = room.tallies()
   shares = percentages(tallies)
   var y = counts_top
-  var rows: List<Html> = [caption(left, y, "Hours, by simplest remedy")]
+  var rows: List<Html> = [caption(legend_left, y, "Hours, by simplest remedy")]
   for i, tally in tallies {
     y += count_height
     ink = if tally.hours == 0 { "#8793a0" } else { "#1f2933" }
-    bar = F64(shares[i]) / 100.0 * F64(right - label_x)
+    bar = F64(shares[i]) / 100.0 * F64(legend_right - label_x)
     rows.push("""
       {marks.remedy_mark(beside(y), 1.5, tally.remedy, tally.remedy.label)}
       <text x="{label_x}" y="{y}" fill="{ink}">{tally.remedy.label}</text>
       <text x="{count_x}" y="{y}" fill="{ink}" text-anchor="end">{tally.hours.with_commas()}</text>
-      <text x="{right}" y="{y}" fill="{ink}" text-anchor="end">{shares[i].text()}%</text>
-      <rect x="{label_x}" y="{y + 6}" width="{right - label_x}" height="5" fill="#edf1f4"/>
+      <text x="{legend_right}" y="{y}" fill="{ink}" text-anchor="end">{shares[i].text()}%</text>
+      <rect x="{label_x}" y="{y + 6}" width="{legend_right - label_x}" height="5" fill="#edf1f4"/>
       <rect x="{label_x}" y="{y + 6}" width="{bar.to_fixed(1)}" height="5" fill="{marks.look(tally.remedy).color}"/>
       """)
   }
@@ -63,10 +59,10 @@ fn key(room: Survey) -> Html {
   }
 
   """
-    <path d="M{left} {key_top - 32}H{right}" stroke="#d5dde4"/>
+    <path d="M{legend_left} {key_top - 32}H{legend_right}" stroke="#d5dde4"/>
     {marks.zone_shape(box)}
     <text x="{label_x}" y="{zone}">Comfort zone</text>
-    <path d="M{left + 1} {curves + 1}q9-2 14-11" fill="none" stroke="{paper.curve_color}"/>
+    <path d="M{legend_left + 1} {curves + 1}q9-2 14-11" fill="none" stroke="{paper.curve_color}"/>
     <text x="{label_x}" y="{curves}">Equal relative humidity</text>
     {marks.outdoor_mark(beside(outdoor))}
     <text x="{label_x}" y="{outdoor}">Outdoor air</text>
@@ -87,7 +83,7 @@ fn key_row(index: Int) -> Int { key_top + index * key_height }
 
 // Where the symbol goes for a line of text with this baseline.
 fn beside(baseline: Int, dx: F64 = 0.0, dy: F64 = 0.0) -> Pixel {
-  Pixel { x: F64(left + 8) + dx, y: F64(baseline - 4) + dy }
+  Pixel { x: F64(legend_left + 8) + dx, y: F64(baseline - 4) + dy }
 }
 
 // The bold line above a list.

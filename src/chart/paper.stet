@@ -2,7 +2,8 @@
 import markup { Html }
 import ../air { Degrees, Humidity }
 import ../saturation { Table }
-import ./frame { Frame, Pixel, bottom, left, right, top }
+import ./frame { Frame, Pixel }
+import ./layout { plot_bottom, plot_left, plot_right, plot_top }
 
 pub const curve_color = "#7f9bb3"
 const curve_steps = 200
@@ -13,12 +14,12 @@ const label_height = 13.0
 
 pub fn draw(frame: Frame, saturation: Table) -> Html {
   saturated = path_through(curve(frame, saturation, 100))
-  (width, height) = (right - left, bottom - top)
+  (width, height) = (plot_right - plot_left, plot_bottom - plot_top)
   """
-    <clipPath id="plot"><rect x="{left}" y="{top}" width="{width}" height="{height}"/></clipPath>
-    <clipPath id="possible"><path d="{saturated}V{bottom}H{left}z"/></clipPath>
+    <clipPath id="plot"><rect x="{plot_left}" y="{plot_top}" width="{width}" height="{height}"/></clipPath>
+    <clipPath id="possible"><path d="{saturated}V{plot_bottom}H{plot_left}z"/></clipPath>
     <g clip-path="url(#possible)">
-    <rect x="{left}" y="{top}" width="{width}" height="{height}" fill="#f6f9fb"/>
+    <rect x="{plot_left}" y="{plot_top}" width="{width}" height="{height}" fill="#f6f9fb"/>
     <path d="{grid_path(frame)}" stroke="#e0e7ed" fill="none"/>
     </g>
     {humidity_curves(frame, saturation)}
@@ -41,8 +42,8 @@ fn exact_degrees(value: F64) -> Degrees {
 }
 
 fn grid_path(frame: Frame) -> Text {
-  upright = frame.degrees.ticks().map(tick => "M{frame.x(tick)} {top}V{bottom}")
-  level = frame.grams.ticks().map(tick => "M{left} {frame.y(tick)}H{right}")
+  upright = frame.degrees.ticks().map(tick => "M{frame.x(tick)} {plot_top}V{plot_bottom}")
+  level = frame.grams.ticks().map(tick => "M{plot_left} {frame.y(tick)}H{plot_right}")
   (upright + level).join("")
 }
 
@@ -68,8 +69,8 @@ fn humidity_curves(frame: Frame, saturation: Table) -> Html {
 
 // Above the plot for a curve that leaves by the top, and inside it for one that reaches the axis.
 fn label_spot(pixels: [Pixel]) -> Pixel? {
-  exit = try pixels.last_where(at => at.y >= F64(top))
-  if exit.x < F64(right) { return Pixel { x: exit.x + 3.0, y: F64(top) - 6.0 } }
+  exit = try pixels.last_where(at => at.y >= F64(plot_top))
+  if exit.x < F64(plot_right) { return Pixel { x: exit.x + 3.0, y: F64(plot_top) - 6.0 } }
   Pixel { x: exit.x - label_width / 2.0 - 3.0, y: exit.y - 3.0 }
 }
 
@@ -80,19 +81,19 @@ fn labels_overlap(a: Pixel, b: Pixel) -> Bool {
 fn axes(frame: Frame) -> Html {
   var below = List<Html>(), beside = List<Html>()
   for tick in frame.degrees.ticks() {
-    below.push("<text x='{frame.x(tick)}' y='{bottom + 19}'>{tick_label(tick)}</text>")
+    below.push("<text x='{frame.x(tick)}' y='{plot_bottom + 19}'>{tick_label(tick)}</text>")
   }
 
   for tick in frame.grams.ticks() {
-    beside.push("<text x='{right + 8}' y='{frame.y(tick)}' dy='4'>{tick_label(tick)}</text>")
+    beside.push("<text x='{plot_right + 8}' y='{frame.y(tick)}' dy='4'>{tick_label(tick)}</text>")
   }
 
   """
-    <path d="M{left} {bottom}H{right}V{top}" fill="none" stroke="#52606d"/>
+    <path d="M{plot_left} {plot_bottom}H{plot_right}V{plot_top}" fill="none" stroke="#52606d"/>
     <g fill="#52606d">{beside}
     <g text-anchor="middle">{below}
-    <text x="{(left + right) / 2}" y="{bottom + 42}">Air temperature (°C)</text>
-    <text transform="translate({right + 52} {(top + bottom) / 2}) rotate(-90)">Water content (g per kg of dry air)</text>
+    <text x="{(plot_left + plot_right) / 2}" y="{plot_bottom + 42}">Air temperature (°C)</text>
+    <text transform="translate({plot_right + 52} {(plot_top + plot_bottom) / 2}) rotate(-90)">Water content (g per kg of dry air)</text>
     </g></g>
     """
 }

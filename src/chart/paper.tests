@@ -10,7 +10,7 @@ test "there's a labeled curve for every tenth of humidity" {
 
 test "a curve spans the plot, through the readings that have its humidity" {
   pixels = curve(room_frame(), sea_level(), 50)
-  expect pixels[0].x == F64(left) and pixels[curve_steps].x == F64(right)
+  expect pixels[0].x == F64(plot_left) and pixels[curve_steps].x == F64(plot_right)
   expect pixels.has(room_frame().place(sea_level().air_at(15, 50)))
 }
 
