@@ -1,6 +1,7 @@
 // Helpers that run the real main on a simulated machine. The tests that use them are in command/,
 // which has a file for each subject.
 import server/scenarios { CommandResult, main_host, run_command, write_file }
+import ./chart/svg_reader { Svg }
 import ./fixtures { log_of, mixed_day, sea_level }
 
 // What the input files hold. Unless a test says otherwise, the table is coarse and the zone is a
@@ -92,10 +93,10 @@ pub fn expect_report(inputs: Inputs, flags: Str, report: Str) {
 }
 
 // The chart that a successful run saves.
-pub fn chart_of(inputs: Inputs, flags: Str = "") -> Text {
+pub fn chart_of(inputs: Inputs, flags: Str = "") -> Svg {
   outcome = run_on(inputs, flags)
   expect outcome.printed.exit_code == 0
-  outcome.saved.get("chart.svg") else panic("no chart was saved")
+  Svg.read(outcome.saved.get("chart.svg") else panic("no chart was saved"))
 }
 
 // Only the message is printed, and nothing is saved.

@@ -3,38 +3,10 @@ import ../fixtures { averaged, mixed_day, survey_of, weather_of }
 import ../reading { Method }
 import ./svg_reader { Element, Svg }
 
-// What's in the group with this id.
-fn group(svg: Str, id: Str) -> Text {
-  (_, some(rest)) = svg.replace("'", "\"").cut_text("<g id=\"{id}\"") else panic("no such group")
-  rest.cut_text("</g>").0
-}
-
-test "each valid hour is drawn once, in its remedy's color, and an impossible one isn't" {
-  room = survey_of(mixed_day)
-  svg = draw(room, "Den")
-  hours = group(svg, "hours")
-  for tally in room.tallies() {
-    expect hours.count(marks.look(tally.remedy).color) == tally.hours
-  }
-
-  expect hours.count("<path") == 4 and not hours.contains("02:00")
-  expect group(svg, "outdoor").count("<circle") == 4
-  expect group(svg, "mixes").count("<path") == 1
-}
-
-test "a ring is around the hour with a wet wall, and no other" {
-  svg = draw(survey_of(mixed_day), "Den")
-
-  // The axes run from -20 to 30 °C and up to 14 g/kg, and the hour has 21 °C and 8.613 g/kg.
-  expect group(svg, "hours")
-    .lines()
-    .any(line => line.contains("translate(696 327)") and line.contains("03:00"))
-  expect group(svg, "hours").contains(`cx="696" cy="327"`)
-  expect group(svg, "hours").count("<circle") == 1
-}
+fn chart_of(room: Survey) -> Svg { Svg.read(draw(room, "Den")) }
 
 test "a title can't add markup" {
-  expect draw(survey_of([]), "<b>&").contains("&lt;b&gt;&amp;")
+  expect Svg.read(draw(survey_of([]), "<b>&")).texts("")[0] == "<b>&"
 }
 
 const markup_samples: [Str] = [
@@ -57,35 +29,29 @@ test "markup in a bad cell or the title is shown as it was written, and adds not
   (text, column) = (each(markup_samples), each(0, 4))
   svg = chart_with_cell(text, column, text)
   expect structure(svg) == structure(chart_with_cell("x", column, "Den"))
-  expect svg.find("left-off", "text")[1].text.contains("\"{text}\" isn't a")
-  expect svg.find("", "text")[0].text == text
+  expect svg.texts("left-off")[1].contains("\"{text}\" isn't a")
+  expect svg.texts("")[0] == text
 }
 
 test "a character that XML forbids is replaced" {
   text = each("a\u{0}b", "a\u{1b}b", "a\u{fffe}b", "a\u{ffff}b")
   svg = chart_with_cell(text, 1, text)
-  expect svg.find("left-off", "text")[1].text == "line 2: indoor_c \"a\u{fffd}b\" isn't a number"
-  expect svg.find("", "text")[0].text == "a\u{fffd}b"
+  expect svg.texts("left-off")[1] == "line 2: indoor_c \"a\u{fffd}b\" isn't a number"
+  expect svg.texts("")[0] == "a\u{fffd}b"
 }
 
 test "a long cell isn't cut in the middle of an entity or a character" {
   svg = chart_with_cell("{"&".repeat(39)}é<", 1, "Den")
-  expect svg.find("left-off", "text")[1].text
-    == "line 2: indoor_c \"{"&".repeat(39)}…\" isn't a number"
+  expect svg.texts("left-off")[1] == "line 2: indoor_c \"{"&".repeat(39)}…\" isn't a number"
 }
 
 test "the SVG is well formed, whatever a row and the title hold" (row: Text, title: Text) {
   expect Svg.read(draw(survey_of([row, "{row},21,40,5,80"]), title)).elements[0].name == "svg"
 }
 
-fn texts(svg: Str) -> List<Text> {
-  svg.split_text("<text").list()[1..].map(part => Text(part.cut('<').0.cut('>').1 else ""))
-}
-
 test "the legend shows each count, their total, and the hours at risk" {
-  svg = draw(survey_of(mixed_day), "Den")
-  cells = texts(group(svg, "counts"))
-  expect cells[1..].chunks(3).map(row => row.join(" ")) == [
+  svg = chart_of(survey_of(mixed_day))
+  expect svg.texts("counts")[1..].chunks(3).map(row => row.join(" ")) == [
     "Comfortable 1 25.0%",
     "Let in outdoor air 1 25.0%",
     "Heat 2 50.0%",
@@ -98,28 +64,27 @@ test "the legend shows each count, their total, and the hours at risk" {
     "Cool and humidify 0 0.0%",
     "Valid hours 4",
   ]
-  expect texts(group(svg, "key")).has("Condensation risk: 1 hour")
+  expect svg.texts("key").has("Condensation risk: 1 hour")
 }
 
 test "rows that were left off are listed under the chart" {
-  expect texts(group(draw(survey_of(mixed_day), "Den"), "left-off"))[0]
-    == "1 row left off the chart"
-  expect not draw(survey_of(mixed_day[..2]), "Den").contains("left off")
+  expect chart_of(survey_of(mixed_day)).texts("left-off")[0] == "1 row left off the chart"
+  expect not chart_of(survey_of(mixed_day[..2])).says("left off")
 
-  lines = texts(group(draw(survey_of(["x"; 13]), "Den"), "left-off"))
+  lines = chart_of(survey_of(["x"; 13])).texts("left-off")
   expect lines[10..]
     == ["line 11: expected 5 cells, but found 1", "and 3 more, in the printed report"]
 }
 
 test "only an averaged chart says that marks are means, and rings are risk at any time" {
   phrase = each("mark is an hourly mean", "Rings are risk at any time in the hour")
-  expect draw(survey_of(mixed_day, averaged()), "Den").contains(phrase)
-  expect not draw(survey_of(mixed_day), "Den").contains(phrase)
+  expect chart_of(survey_of(mixed_day, averaged())).says(phrase)
+  expect not chart_of(survey_of(mixed_day)).says(phrase)
 }
 
 test "the first ten outdoor rows left off have their own heading, below any of the room's" {
   method = Method { weather: weather_of(["x"; 12]) }
-  svg = Svg.read(draw(survey_of([each("", "x")], method), "Den"))
+  svg = chart_of(survey_of([each("", "x")], method))
   lines = svg.find("outdoor-left-off", "text")
   expect lines[0].text == "12 outdoor rows left off the chart"
   expect lines[10..].map(line => line.text)
@@ -138,7 +103,7 @@ test "an outdoor row that no room row takes leaves no trace in the picture" {
 
 test "a damper's name is on the page, and clear of the other text" {
   step = each(1, 25, 100)
-  svg = Svg.read(draw(survey_of(mixed_day, averaged(), Damper { step }), "Den"))
+  svg = chart_of(survey_of(mixed_day, averaged(), Damper { step }))
   lines = svg.elements.filter(element => element.name == "text" and element.attributes.has("y"))
   [name] =
     lines.filter(line => line.text == "Damper in steps of {step}%") else panic("not one name")

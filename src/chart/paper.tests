@@ -1,11 +1,12 @@
 import ../air
 import ../fixtures { point, sea_level }
+import ./svg_reader { Svg }
 
 fn room_frame() -> Frame { Frame.around([point(1, 2), point(29, 15)], sea_level()) }
 
 test "there's a labeled curve for every tenth of humidity" {
-  svg = draw(room_frame(), sea_level()).xml()
-  for tens in 1..=10 { expect svg.count(">{tens * 10}%<") == 1 }
+  labels = Svg.read("<svg>{draw(room_frame(), sea_level()).xml()}</svg>").texts("")
+  for tens in 1..=10 { expect labels.count(label => label == "{tens * 10}%") == 1 }
 }
 
 test "a curve spans the plot, through the readings that have its humidity" {

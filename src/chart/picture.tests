@@ -3,8 +3,8 @@
 import colors
 import ../air { Air, Humidity }
 import ../fixtures {
-  averaged, cases, log_of, notched_zone, point, room_with_every_case, sea_level, survey_of,
-  usual_zone,
+  averaged, cases, log_of, mixed_day, notched_zone, point, room_with_every_case, sea_level,
+  survey_of, usual_zone,
 }
 import ../readings { Readings }
 import ../survey { Survey }
@@ -53,6 +53,13 @@ fn Axes.read(svg: Svg) -> Axes {
 fn value_at(ticks: [Tick], pixel: F64) -> F64 {
   (first, last) = (ticks[0], ticks[ticks.size - 1])
   first.value + (last.value - first.value) * (pixel - first.pixel) / (last.pixel - first.pixel)
+}
+
+fn ends(ticks: [Tick]) -> (F64, F64) { (ticks[0].value, ticks[ticks.size - 1].value) }
+
+fn is_within(ticks: [Tick], value: F64) -> Bool {
+  (low, high) = ends(ticks)
+  low <= value <= high
 }
 
 // Marks and labels are each rounded to a tenth of a pixel, so together they can be out by a tenth.
@@ -149,9 +156,9 @@ test "every hour is where its readings are on the axes, indoors and outdoors" {
 
 test "only an aired hour has a line, which runs to its own outdoor air" {
   svg = picture_of(room_with_every_case())
-  ends = [sea_level().air_at(28, 40), sea_level().air_at(15, 60)]
+  airs = [sea_level().air_at(28, 40), sea_level().air_at(15, 60)]
   lines = svg.find("mixes", "path")
-  expect lines.size == 2 and lines.all(line => Axes.read(svg).show(spots_along(line), ends))
+  expect lines.size == 2 and lines.all(line => Axes.read(svg).show(spots_along(line), airs))
 }
 
 test "just the wet hours have rings, which are under their marks and counted in the key" {
@@ -165,7 +172,20 @@ test "just the wet hours have rings, which are under their marks and counted in 
   }
 
   expect svg.find("hours", "circle").size == 8
-  expect svg.find("key", "text").any(line => line.text == "Condensation risk: 8 hours")
+  expect svg.texts("key").has("Condensation risk: 8 hours")
+}
+
+test "an impossible row isn't drawn, and doesn't stretch the axes" {
+  svg = picture_of(survey_of(mixed_day))
+  axes = Axes.read(svg)
+  marks = svg.find("hours", "path")
+  expect marks.map(mark => Text(mark.text[11..16])) == ["00:00", "01:00", "04:00", "03:00"]
+  expect svg.find("outdoor", "circle").size == 4 and svg.find("mixes", "path").size == 1
+  expect ends(axes.degrees) == (-20.0, 30.0) and ends(axes.grams) == (0.0, 14.0)
+
+  // Only the last of those marks has a wet wall.
+  rings = svg.find("hours", "circle").map(center)
+  expect rings == [center(marks[3])] and axes.show(rings, [point(21, 8.613)])
 }
 
 test "an averaged hour has one mark, at its means, with one ring for all its wet rows" {
@@ -201,10 +221,6 @@ test "the zone that's drawn is the one that was judged, closed and within the ax
   }
 }
 
-fn is_within(ticks: [Tick], value: F64) -> Bool {
-  ticks[0].value <= value <= ticks[ticks.size - 1].value
-}
-
 test "the axes reach the room's air and the outdoor air, whichever is further out" {
   svg = picture_of(survey_of(["2026-01-05 00:00,{each("37,70,-12,50", "-12,50,37,70")}"]))
   axes = Axes.read(svg)
@@ -215,7 +231,7 @@ test "the axes reach the room's air and the outdoor air, whichever is further ou
 test "the key gives the wall factor that was used" {
   log = Readings { valid: [], left_off: [] }
   svg = picture_of(Survey(log, sea_level(), usual_zone(), 0.55))
-  expect svg.find("key", "text").any(line => line.text.contains("(factor 0.55)"))
+  expect svg.texts("key").any(line => line.contains("(factor 0.55)"))
 }
 
 fn distance_to(curve: [Spot], label: Element) -> F64 {

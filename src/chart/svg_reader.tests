@@ -23,6 +23,12 @@ pub fn Svg.find(self, group: Str, name: Str) -> List<Element> {
   @elements.filter(element => element.group == group and element.name == name)
 }
 
+// The words of each text in this group.
+pub fn Svg.texts(self, group: Str) -> List<Text> { @find(group, "text").map(line => line.text) }
+
+// Whether the phrase is anywhere in the picture's texts or tooltips.
+pub fn Svg.says(self, phrase: Str) -> Bool { @elements[0].text.contains(phrase) }
+
 pub type Malformed = character | entity | tag | attribute | nesting
 
 pub fn Svg.read(source: Str) -> Svg {

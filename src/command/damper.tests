@@ -198,7 +198,8 @@ test "a step that isn't a whole number from 1 to 100 is refused, and saves no ch
 test "only with --damper-step does the chart name a damper, and give its setting at a mark"
     with scenarios {
   svg = chart_of(usual_inputs(), "--damper-step 25")
-  expect svg.contains(">Damper in steps of 25%</text>")
-  expect svg.contains("Let in outdoor air: 25% outdoor air.</title>")
-  expect not chart_of(usual_inputs()).contains("Damper")
+  expect svg.texts("").has("Damper in steps of 25%")
+  expect svg.find("hours", "title")
+    .any(tip => tip.text.ends_with("Let in outdoor air: 25% outdoor air."))
+  expect not chart_of(usual_inputs()).says("Damper")
 }

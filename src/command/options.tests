@@ -5,7 +5,7 @@ import ../main { chart_of, command, refusal, run_on, usual_inputs, with_inputs }
 
 test "the chart is saved, with its title" with scenarios {
   svg = chart_of(usual_inputs(), "--title Den")
-  expect svg.starts_with("<svg") and svg.contains(">Den<")
+  expect svg.elements[0].name == "svg" and svg.texts("")[0] == "Den"
 }
 
 test "a title may have 200 characters, however many bytes they take, and no more" with scenarios {
