@@ -4,43 +4,7 @@ import ../damper { Damper }
 import ../fixtures { mixed_day, survey_of }
 import ./page
 import ./svg_reader { Element, Svg }
-
-// Bold Helvetica and Arial, from " " to "~", in thousandths of the font's size.
-const ascii_widths: [Int] = [
-  278, 333, 474, 556, 556, 889, 722, 238, 333, 333, 389, 584, 278, 333, 278, 278, 556, 556, 556,
-  556, 556, 556, 556, 556, 556, 556, 333, 333, 584, 584, 584, 611, 975, 722, 722, 722, 722, 667,
-  611, 778, 722, 278, 556, 722, 611, 833, 722, 778, 667, 778, 722, 667, 611, 722, 667, 944, 667,
-  667, 611, 333, 278, 333, 584, 556, 333, 556, 611, 556, 611, 556, 333, 611, 611, 278, 278, 556,
-  278, 889, 611, 611, 611, 611, 389, 556, 333, 611, 556, 778, 556, 556, 500, 389, 280, 389, 584,
-]
-
-// Some other characters, as a browser measured them. The last is an accent for the letter before
-// it.
-const other_widths: [(Char, Int)] = [
-  ('é', 556),
-  ('Ö', 778),
-  ('œ', 944),
-  ('Ǆ', 1421),
-  ('—', 1000),
-  ('м', 740),
-  ('ю', 854),
-  ('Ж', 904),
-  ('Ю', 1031),
-  ('居', 1000),
-  ('😀', 1248),
-  ('\u{301}', 0),
-]
-
-fn thousandths(c: Char) -> Int {
-  other_widths.first_where(((other, _)) => other == c)?.1 else ascii_widths[Int(c) - 32]
-}
-
-fn baseline(line: Element) -> F64 { line.drop + line.number("y") }
-
-fn right_end(line: Element) -> F64 {
-  ems = F64(line.text.trim().char_list().sum(thousandths)) / 1000.0
-  line.number("x") + ems * line.number("font-size")
-}
+import ./text_measure { ascii_widths, baseline, expect_clear, level_lines, other_widths }
 
 fn chart_with(title: Str) -> Svg {
   Svg.read(page.draw(survey_of(mixed_day, damper: Damper { step: 25 }), title))
@@ -48,7 +12,7 @@ fn chart_with(title: Str) -> Svg {
 
 // The text that comes before the subtitle.
 fn title_lines(svg: Svg) -> List<Element> {
-  texts = svg.elements.filter(element => element.name == "text")
+  texts = level_lines(svg)
   end = texts.find_where(text => text.text.starts_with("Each colored")) else panic("no subtitle")
   copy texts[..end]
 }
@@ -58,21 +22,13 @@ fn expect_shown_whole(title: Str) {
   lines = title_lines(svg)
   expect lines.map(line => line.text).join("") == title
 
-  // Each line is readable, inside the page, and below the one before it.
-  var bottom = 0.0
   for line in lines {
-    size = line.number("font-size")
-    expect size >= 14.0 and baseline(line) - size >= bottom
-    expect line.number("x") > 0.0 and right_end(line) < svg.elements[0].number("width")
-    bottom = baseline(line) + size / 4.0
+    expect line.number("font-size") >= 14.0
+    expect_clear(svg, [line])
   }
 
-  // All other text is below the title, and still on the page. None of it is over 15 pixels high.
-  others = svg.elements.filter(element => element.name == "text" and element.attributes.has("y"))
-  for other in others[lines.size..] {
-    expect bottom <= baseline(other) - 15.0
-    expect baseline(other) + 4.0 < svg.elements[0].number("height")
-  }
+  // The lines run down the page in order, above all other text.
+  expect level_lines(svg).sorted_by(baseline)[..lines.size] == lines
 }
 
 test "a long title is shown whole" {

@@ -1,7 +1,8 @@
 import ../damper { Damper }
 import ../fixtures { averaged, mixed_day, survey_of, weather_of }
 import ../reading { Method }
-import ./svg_reader { Element, Svg }
+import ./svg_reader { Svg }
+import ./text_measure { expect_clear, level_lines }
 
 fn chart_of(room: Survey) -> Svg { Svg.read(draw(room, "Den")) }
 
@@ -104,19 +105,12 @@ test "an outdoor row that no room row takes leaves no trace in the picture" {
 test "a damper's name is on the page, and clear of the other text" {
   step = each(1, 25, 100)
   svg = chart_of(survey_of(mixed_day, averaged(), Damper { step }))
-  lines = svg.elements.filter(element => element.name == "text" and element.attributes.has("y"))
+  lines = level_lines(svg)
   [name] =
     lines.filter(line => line.text == "Damper in steps of {step}%") else panic("not one name")
+  subtitle =
+    lines.first_where(line => line.text.starts_with("Each colored mark")) else panic("no subtitle")
 
   // Only the subtitle is level with it, so a title of any length stays clear.
-  near = lines.filter(line => line != name and (line.number("y") - name.number("y")).abs() < 20.0)
-  [subtitle] = near else panic("not one neighbor")
-  expect subtitle.text.starts_with("Each colored mark")
-  expect right_end(subtitle) < name.number("x")
-  expect right_end(name) < svg.elements[0].number("width")
-}
-
-// Letters are under 0.6 of the font's size wide, on average.
-fn right_end(line: Element) -> F64 {
-  line.number("x") + 0.6 * line.number("font-size") * F64(line.text.char_count())
+  expect_clear(svg, [subtitle, name])
 }
